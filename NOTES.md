@@ -1,0 +1,14 @@
+# Notes
+
+## Open questions about the spec
+- **Is a subgroup size a statement that a conflict can drop?** Decided: no. An average with an unknown weight isn't linear. Sizes are taken as given, and a conflict names the ones that its relationships use, so that the reviewer can check them too.
+- **May a printed 0% stand for a value below zero?** Decided: no, for a share or a rate. That a percentage is from 0 to 100, and a total isn't negative, is taken as given even when the figure's printed value is dropped. There are other kinds of figure for values without those limits.
+- **Which way is "up" for a negative figure?** Decided: away from zero, as in a spreadsheet.
+- **What if a study has several conflicts?** Decided: one is reported. It's minimal, but it needn't be the smallest.
+
+## Rules that must always hold
+1. No author is accused wrongly: if statements are reported as a conflict, no values at all fit them.
+2. A value exactly on a rounding boundary goes the way that the stated rule says.
+3. The values that are offered, exactly as they're shown, satisfy every relationship and round back to what was printed.
+4. A conflict is minimal: drop any one of its statements, and the rest agree.
+5. Every well-formed study gets a verdict, and a file that isn't understood gets none.
