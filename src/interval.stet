@@ -1,0 +1,71 @@
+// Ranges of exact numbers. Each end is a whole number, and may be open, closed or absent.
+import big { Integer }
+
+// Any fraction at all, however long. It's a number only if its denominator is positive.
+pub spec data Ratio { numerator: Int, denominator: Int }
+
+// An open end leaves out the number that it's at.
+pub data End { at: Integer, is_open: Bool = false }
+
+pub data Interval { low: End? = none, high: End? = none }
+
+pub spec fn End.is_below(self, x: Ratio) -> Bool {
+  at = @at.value() * x.denominator
+  at < x.numerator or (at == x.numerator and not @is_open)
+}
+
+pub spec fn End.is_above(self, x: Ratio) -> Bool {
+  at = @at.value() * x.denominator
+  at > x.numerator or (at == x.numerator and not @is_open)
+}
+
+pub spec fn Interval.has(self, x: Ratio) -> Bool {
+  (if @low is some(low) { low.is_below(x) } else { true })
+    and (if @high is some(high) { high.is_above(x) } else { true })
+}
+
+// Returns whether the fraction is in the interval. Its denominator has to be positive.
+pub fn Interval.contains(self, numerator: Integer, denominator: Integer) -> Bool {
+  claim result == @has(Ratio { numerator: numerator.value(), denominator: denominator.value() })
+
+  if @low is some(low) {
+    order = low.at.mul(denominator).compare(numerator)
+    if order > 0 or (order == 0 and low.is_open) { return false }
+  }
+
+  if @high is some(high) {
+    order = high.at.mul(denominator).compare(numerator)
+    if order < 0 or (order == 0 and high.is_open) { return false }
+  }
+
+  true
+}
+
+pub fn Interval.is_empty(self) -> Bool {
+  claim if result {
+    every x: Ratio {
+      if x.denominator > 0 { not @has(x) }
+    }
+  }
+
+  low = @low else return false
+  high = @high else return false
+  order = low.at.compare(high.at)
+  order > 0 or (order == 0 and (low.is_open or high.is_open))
+}
+
+pub fn Interval.intersection(self, other: Interval) -> Interval {
+  claim every x: Ratio {
+    if x.denominator > 0 { result.has(x) == (@has(x) and other.has(x)) }
+  }
+
+  Interval { low: tighter(@low, other.low, 1), high: tighter(@high, other.high, -1) }
+}
+
+// Returns the end that leaves less room. `inward` is 1 for low ends, and -1 for high ones.
+fn tighter(first: End?, second: End?, inward: Int) -> End? {
+  a = first else return second
+  b = second else return first
+  order = a.at.compare(b.at)
+  if order == inward or (order == 0 and a.is_open) { first } else { second }
+}

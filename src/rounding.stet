@@ -1,0 +1,95 @@
+// What a rounded figure says about the value behind it.
+import big { Integer }
+import ./interval { End, Interval, Ratio }
+
+// A figure that was printed as a whole number of steps: 45.2 is 452 steps of 0.1. It keeps half of
+// its step, so that every rounding boundary is a whole number.
+pub data Printed { steps: Integer, half_step: Integer, rule: Round } where half_step.sign() > 0
+
+// Whether `x` is printed like this. The meaning of each rule is the big library's.
+pub spec fn Printed.is_rounding_of(self, x: Ratio) -> Bool {
+  big.is_rounded_quotient(
+    @steps.value(),
+    x.numerator,
+    x.denominator * 2 * @half_step.value(),
+    @rule,
+  )
+}
+
+pub fn Printed.value(self) -> Integer { @steps.mul_int(2).mul(@half_step) }
+
+// Returns all the values that are printed like this, and no others.
+pub fn Printed.interval(self) -> Interval {
+  claim every x: Ratio {
+    if x.denominator > 0 { result.has(x) == @is_rounding_of(x) }
+  }
+
+  is_odd = @steps.magnitude.is_odd()
+  below = reach(@rule, :below, @steps.sign() <= 0, is_odd)
+  above = reach(@rule, :above, @steps.sign() >= 0, is_odd)
+  halves = @steps.mul_int(2)
+  low = End { at: halves.sub_int(below.half_steps).mul(@half_step), is_open: below.is_open }
+  high = End { at: halves.add_int(above.half_steps).mul(@half_step), is_open: above.is_open }
+
+  prove every x: Ratio {
+    if x.denominator > 0 { (low.is_below(x) and high.is_above(x)) == @is_rounding_of(x) }
+  } by {
+    spec half = x.denominator * @half_step.value()
+    spec error = @steps.value() * 2 * half - x.numerator
+    reach_follows_rule(@steps.value(), half, x.numerator, @rule, below, above)
+    prove low.is_below(x) == below.covers(error, half)
+    prove high.is_above(x) == above.covers(-error, half)
+  }
+
+  Interval { low, high }
+}
+
+type Side = below | above
+
+// How far from a printed figure the value behind it can be, on one side.
+table Reach          | half_steps: Int | is_open: Bool {
+  nowhere            | 0               | false
+  short_of_the_tie   | 1               | true
+  through_the_tie    | 1               | false
+  short_of_next_step | 2               | true
+}
+
+// `is_outward` says whether this side leads away from zero, as both sides of a printed 0 do.
+table reach(rule: Round, side: Side, is_outward: Bool, is_odd: Bool) -> Reach {
+  :half_up   | _      | true  | _     => :short_of_the_tie
+  :half_up   | _      | false | _     => :through_the_tie
+  :half_down | _      | true  | _     => :through_the_tie
+  :half_down | _      | false | _     => :short_of_the_tie
+  :half_even | _      | _     | true  => :short_of_the_tie
+  :half_even | _      | _     | false => :through_the_tie
+  :up        | _      | true  | _     => :nowhere
+  :up        | _      | false | _     => :short_of_next_step
+  :down      | _      | true  | _     => :short_of_next_step
+  :down      | _      | false | _     => :nowhere
+  :ceiling   | :below | _     | _     => :short_of_next_step
+  :ceiling   | :above | _     | _     => :nowhere
+  :floor     | :below | _     | _     => :nowhere
+  :floor     | :above | _     | _     => :short_of_next_step
+}
+
+spec fn Reach.covers(self, distance: Int, half_step: Int) -> Bool {
+  distance < @half_steps * half_step or (distance == @half_steps * half_step and not @is_open)
+}
+
+proof fn reach_follows_rule(
+  steps: Int,
+  half: Int,
+  x: Int,
+  rule: Round,
+  below: Reach,
+  above: Reach,
+) {
+  require half > 0
+  require below == reach(rule, :below, steps <= 0, steps % 2 != 0)
+  require above == reach(rule, :above, steps >= 0, steps % 2 != 0)
+  claim big.is_rounded_quotient(steps, x, 2 * half, rule)
+    == (below.covers(steps * 2 * half - x, half) and above.covers(x - steps * 2 * half, half))
+
+  prove if steps > 0 { steps * 2 * half >= 2 * half }
+  prove if steps < 0 { steps * 2 * half <= -2 * half }
+}
