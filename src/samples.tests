@@ -1,0 +1,40 @@
+// Short ways to build studies in tests. Figures are printed in steps of 10 ticks.
+import big { Integer }
+import ./interval { End, Interval }
+import ./rounding { Printed }
+import ./study { Equation, Figure, Quantity, Study, Term, Values }
+
+pub fn integers(numbers: [Int]) -> List<Integer> { numbers.map(n => Integer.from_int(n)) }
+
+pub fn between(low: Int, high: Int) -> Interval {
+  Interval { low: End { at: Integer.from_int(low) }, high: End { at: Integer.from_int(high) } }
+}
+
+pub fn figure(line: Int, steps: Int, rule: Round) -> Figure {
+  printed = Printed { steps: Integer.from_int(steps), half_step: Integer.from_int(5), rule }
+  Figure { line, printed }
+}
+
+// Has a weight for each quantity, in order.
+pub fn equation(line: Int, weights: [Int]) -> Equation {
+  terms =
+    List.filled_by(weights.size, at => Term { weight: Integer.from_int(weights[at]), quantity: at })
+  Equation { line, terms }
+}
+
+// Percentages on lines 1, 2 and so on, and then a line that says that they add up to 100%. The last
+// quantity is that 100%.
+pub fn shares(percents: [Int], rule: Round) -> Study {
+  var quantities = List<Quantity>()
+  for at, percent in percents {
+    quantities.push(Quantity { limits: between(0, 1000), figure: figure(at + 1, percent, rule) })
+  }
+
+  quantities.push(Quantity { limits: between(1000, 1000) })
+  weights = List.filled(percents.size, 1) + [-1]
+  Study { quantities, equations: [equation(percents.size + 1, weights)] }
+}
+
+pub fn values(numerators: [Int], denominator: Int = 1) -> Values {
+  Values { numerators: integers(numerators), denominator: Integer.from_int(denominator) }
+}

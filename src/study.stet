@@ -1,0 +1,129 @@
+// A study as mathematics: quantities, the statements about them, and what it means for values to
+// fit. A statement is a printed figure or an equation, and is known by the line that it's on.
+//
+// Everything is counted in *ticks*, a unit so small that each printed number and each rounding
+// boundary is a whole number of them. The unrounded values may be any fractions of a tick.
+import big { Integer }
+import ./interval { Interval, Ratio }
+import ./rounding { Printed }
+
+pub data Figure { line: Int, printed: Printed }
+
+// The limits are taken as given, so they hold even when the figure is dropped. A size or a constant
+// is a quantity whose limits leave it one value.
+pub data Quantity { limits: Interval, figure: Figure? = none }
+
+pub data Term { weight: Integer, quantity: Size }
+
+// Says that the terms add up to zero.
+pub data Equation { line: Int, terms: List<Term> }
+
+pub data Study { quantities: List<Quantity>, equations: List<Equation> }
+  where equations.all(equation => equation.terms.all(term => term.quantity < quantities.size))
+
+// A value for each quantity, over one denominator.
+pub data Values { numerators: List<Integer>, denominator: Integer }
+
+// The same for claims, where numbers and lists have no limit.
+pub spec data Point { numerators: List<Int>, denominator: Int }
+
+pub spec fn Values.point(self) -> Point {
+  Point { numerators: @numerators.map(n => n.value()), denominator: @denominator.value() }
+}
+
+pub spec fn Point.numerator(self, quantity: Int) -> Int { @numerators.get(quantity) else 0 }
+
+pub spec fn Point.at(self, quantity: Int) -> Ratio {
+  Ratio { numerator: @numerator(quantity), denominator: @denominator }
+}
+
+pub spec fn Quantity.allows(self, lines: Set<Int>, x: Ratio) -> Bool {
+  @limits.has(x)
+    and if @figure is some(figure) and lines.has(figure.line) {
+      figure.printed.is_rounding_of(x)
+    } else {
+      true
+    }
+}
+
+pub spec fn Equation.total(self, point: Point) -> Int {
+  @terms.sum(term => term.weight.value() * point.numerator(term.quantity))
+}
+
+// Whether the point is within the limits, and makes the statements on these lines true.
+pub spec fn Study.is_fit_by(self, lines: Set<Int>, point: Point) -> Bool {
+  point.denominator > 0
+    and point.numerators.size == @quantities.size
+    and (every at, quantity in @quantities { quantity.allows(lines, point.at(at)) })
+    and every equation in @equations {
+      if lines.has(equation.line) { equation.total(point) == 0 }
+    }
+}
+
+// Whether the statements on these lines can all be true.
+pub spec fn Study.agrees(self, lines: Set<Int>) -> Bool {
+  any point: Point { @is_fit_by(lines, point) }
+}
+
+// Returns the lines of all the statements.
+pub fn Study.lines(self) -> Set<Int> {
+  claim every quantity in @quantities {
+    if quantity.figure is some(figure) { result.has(figure.line) }
+  }
+
+  claim every equation in @equations { result.has(equation.line) }
+
+  var lines = Set<Int>()
+  for quantity in @quantities {
+    if quantity.figure is some(figure) { lines.add(figure.line) }
+  }
+
+  for equation in @equations { lines.add(equation.line) }
+
+  lines
+}
+
+// Returns the values that the quantity may have, if only the statements on these lines are kept.
+pub fn Quantity.range(self, lines: Set<Int>) -> Interval {
+  claim every x: Ratio {
+    if x.denominator > 0 { result.has(x) == @allows(lines, x) }
+  }
+
+  if @figure is some(figure) and lines.has(figure.line) {
+    @limits.intersection(figure.printed.interval())
+  } else {
+    @limits
+  }
+}
+
+// Returns whether the values are within the limits, and make the statements on these lines true.
+pub fn Study.accepts(self, lines: Set<Int>, values: Values) -> Bool {
+  claim result == @is_fit_by(lines, values.point())
+
+  if values.denominator.sign() <= 0 or values.numerators.size != @quantities.size { return false }
+  for at, quantity in @quantities {
+    if not quantity.range(lines).contains(values.numerators[at], values.denominator) {
+      return false
+    }
+  }
+
+  for equation in @equations {
+    if lines.has(equation.line) and not equation.holds(values) { return false }
+  }
+
+  true
+}
+
+fn Equation.holds(self, values: Values) -> Bool {
+  claim result == (@total(values.point()) == 0)
+
+  var total = Integer.from_int(0)
+  for at, term in @terms {
+    invariant total.value()
+      == @terms[..at].sum(done => done.weight.value() * values.point().numerator(done.quantity))
+
+    total = total.add(term.weight.mul(values.numerators[term.quantity]))
+  }
+
+  total.is_zero()
+}
