@@ -38,3 +38,27 @@ pub fn shares(percents: [Int], rule: Round) -> Study {
 pub fn values(numerators: [Int], denominator: Int = 1) -> Values {
   Values { numerators: integers(numerators), denominator: Integer.from_int(denominator) }
 }
+
+pub type Small = Int where -3 <= it <= 3
+pub data SmallQuantity { steps: Small?, rule: Round, is_limited: Bool }
+
+// A study that tests can generate. Its numbers are small, so that values often meet on a boundary.
+pub data SmallStudy { quantities: [SmallQuantity; 4], equations: [[Small; 4]?; 3] }
+
+// The figures are on lines 1 to 4, and the equations on lines 5 to 7.
+pub fn SmallStudy.study(self) -> Study {
+  var quantities = List<Quantity>(), equations = List<Equation>()
+  for at, small in @quantities {
+    limits = if small.is_limited { between(0, 20) } else { Interval {} }
+    quantities.push(Quantity {
+      limits,
+      figure: small.steps.map(n => figure(at + 1, n, small.rule)),
+    })
+  }
+
+  for at, small in @equations {
+    if small is some(weights) { equations.push(equation(at + 5, weights.map(n => Int(n)))) }
+  }
+
+  Study { quantities, equations }
+}

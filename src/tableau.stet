@@ -7,6 +7,10 @@ import ./divisors { divide_exactly, gcd }
 // positive, and no weight is zero.
 pub data Row { basic: Size, scale: Integer, weights: Map<Size, Integer> }
 
+pub fn Row.weight(self, variable: Size) -> read Integer {
+  @weights.get(variable) else panic("the variable isn't in this row")
+}
+
 pub type Tableau {
   pub readonly rows: List<Row> = [],
   // For each variable, the row that's solved for it, if any.

@@ -1,0 +1,80 @@
+// Numbers that can be just inside an open end. The simplex method needs closed ranges, so it reads
+// "below 5" as "at most 5 less one nudge", where a nudge is positive but smaller than any amount
+// that matters. A real size is only chosen for it once there's a solution.
+import big { Integer }
+import ./interval { End, Interval }
+
+pub data Nudged { whole: Integer, nudges: Integer }
+
+pub fn Nudged.of(whole: Integer, nudges: Int = 0) -> Nudged {
+  Nudged { whole, nudges: Integer.from_int(nudges) }
+}
+
+pub fn Nudged.zero() -> Nudged { Nudged.of(Integer.from_int(0)) }
+
+pub fn Nudged.add(self, other: Nudged) -> Nudged {
+  Nudged { whole: @whole.add(other.whole), nudges: @nudges.add(other.nudges) }
+}
+
+pub fn Nudged.sub(self, other: Nudged) -> Nudged {
+  Nudged { whole: @whole.sub(other.whole), nudges: @nudges.sub(other.nudges) }
+}
+
+pub fn Nudged.mul(self, factor: Integer) -> Nudged {
+  Nudged { whole: @whole.mul(factor), nudges: @nudges.mul(factor) }
+}
+
+pub fn Nudged.is_below(self, other: Nudged) -> Bool {
+  order = @whole.compare(other.whole)
+  order < 0 or (order == 0 and @nudges.compare(other.nudges) < 0)
+}
+
+// Returns this number times `fineness`, when a nudge is 1 / `fineness`.
+pub fn Nudged.numerator(self, fineness: Integer) -> Integer { @whole.mul(fineness).add(@nudges) }
+
+// A closed range.
+pub data Bounds { low: Nudged? = none, high: Nudged? = none }
+
+pub fn Bounds.of(interval: Interval) -> Bounds {
+  Bounds {
+    low: interval.low.map(end => inside(end, 1)),
+    high: interval.high.map(end => inside(end, -1)),
+  }
+}
+
+fn inside(end: End, inward: Int) -> Nudged {
+  Nudged.of(end.at, if end.is_open { inward } else { 0 })
+}
+
+// The way back into a range: `sign` is 1 for up and -1 for down.
+pub data Correction { sign: Int, target: Nudged }
+
+// Returns none if `numerator / denominator` is within the bounds already.
+pub fn Bounds.correction(self, numerator: Nudged, denominator: Integer) -> Correction? {
+  if @low is some(low) and numerator.is_below(low.mul(denominator)) {
+    return Correction { sign: 1, target: low }
+  }
+
+  if @high is some(high) and high.mul(denominator).is_below(numerator) {
+    return Correction { sign: -1, target: high }
+  }
+
+  none
+}
+
+// Returns the bound that stops a move up, if `sign` is positive, or else a move down.
+pub fn Bounds.end_toward(self, sign: Int) -> read Nudged? {
+  if sign > 0 { @high } else { @low }
+}
+
+test "an open end is corrected to one nudge inside it" {
+  five = Integer.from_int(5)
+  one = Integer.from_int(1)
+  bounds = Bounds.of(Interval { low: End { at: one }, high: End { at: five, is_open: true } })
+  expect bounds.correction(Nudged.of(five), one)
+    == Correction { sign: -1, target: Nudged.of(five, -1) }
+  expect bounds.correction(Nudged.of(five, -1), one) is none
+  expect bounds.correction(Nudged.of(five), five) is none
+  expect bounds.correction(Nudged.of(five, -1), five)
+    == Correction { sign: 1, target: Nudged.of(one) }
+}

@@ -1,0 +1,180 @@
+// Searches for values that fit, by the simplex method for bounded variables (Dutertre and de Moura,
+// "A Fast Linear-Arithmetic Solver for DPLL(T)"). Nothing here is trusted: it only proposes
+// answers, with evidence that's checked elsewhere.
+//
+// There's a variable for each quantity, and after those, one for each equation's total. The rows of
+// the tableau always hold, and the variables that aren't basic are always within their bounds. So
+// the search is over when the basic ones are too.
+import big { Integer }
+import sorted { SortedSet }
+import ./divisors { divide_exactly, gcd }
+import ./interval { Interval }
+import ./nudged { Bounds, Nudged }
+import ./refutation { Refutation }
+import ./study { Study, Values }
+import ./tableau { Row, Tableau }
+
+// A conflict has the lines that its refutation uses.
+pub type Proposal = fit(Values) | conflict(lines: Set<Int>, Refutation)
+
+// Each search starts where the last one ended, so a search of nearly the same lines is quick.
+pub type Solver {
+  tableau: Tableau,
+  bounds: List<Bounds>,
+  // Each variable's value. A basic one's is multiplied by its row's scale, to keep it whole.
+  values: List<Nudged>,
+  // Includes every basic variable that's out of its bounds.
+  unchecked: SortedSet<Size> = SortedSet.new(),
+}
+
+// Starts from the values as they were printed, so those are what's offered if they fit.
+pub fn Solver.new(study: Study) -> Solver {
+  first_total = study.quantities.size
+  count = first_total + study.equations.size
+  var tableau = Tableau.new(count)
+  for at, equation in study.equations {
+    tableau.define(first_total + at, equation.terms.map(term => (term.quantity, term.weight)))
+  }
+
+  var solver = Solver {
+    tableau,
+    bounds: List.filled(count, Bounds {}),
+    values: List.filled(count, Nudged.zero()),
+  }
+
+  for at, quantity in study.quantities {
+    if quantity.figure is some(figure) { solver.move(at, Nudged.of(figure.printed.value())) }
+  }
+
+  solver
+}
+
+// Decides whether the statements on these lines agree. The study has to be the one given to `new`.
+pub fn Solver.propose(edit self, study: Study, lines: Set<Int>) -> Proposal {
+  ranges = study.quantities.map(quantity => quantity.range(lines))
+  if ranges.find_where(range => range.is_empty()) is some(at) {
+    return :conflict(lines_behind(study, lines, [Size(at)]), :empty_range(at))
+  }
+
+  for at, range in ranges { @set_bounds(at, Bounds.of(range)) }
+  for at, equation in study.equations {
+    end: Nudged? = if lines.has(equation.line) { Nudged.zero() } else { none }
+    @set_bounds(ranges.size + at, Bounds { low: end, high: end })
+  }
+
+  if @search() is some(stuck) { return @conflict(study, lines, stuck) }
+  :fit(@exact_values(ranges))
+}
+
+fn Solver.set_bounds(edit self, variable: Size, take bounds: Bounds) {
+  if @tableau.row_of[variable] is not none {
+    _ = @unchecked.add(variable)
+  } else if bounds.correction(@values[variable], Integer.from_int(1)) is some(correction) {
+    @move(variable, correction.target)
+  }
+
+  @bounds[variable] = bounds
+}
+
+// Gives a new value to a variable that isn't basic. The basic ones follow.
+fn Solver.move(edit self, variable: Size, target: Nudged) {
+  change = target.sub(@values[variable])
+  @values[variable] = target
+  for at in @tableau.columns[variable] {
+    row = @tableau.rows[at]
+    @values[row.basic] = @values[row.basic].add(change.mul(row.weight(variable)))
+    _ = @unchecked.add(row.basic)
+  }
+}
+
+// A row whose basic variable has to move by `sign`, while all its others are at their bounds.
+data Stuck { row: Size, sign: Int }
+
+// Always choosing the lowest variable is Bland's rule, which can't go around in a circle.
+fn Solver.search(edit self) -> Stuck? {
+  while @unchecked.pop_first() is some(variable) {
+    at = @tableau.row_of[variable] else continue
+    row = @tableau.rows[at]
+    correction = @bounds[variable].correction(@values[variable], row.scale) else continue
+    entering = @helpers(row, correction.sign).min()
+      else return Stuck { row: at, sign: correction.sign }
+    @pivot(at, entering, correction.target)
+  }
+
+  none
+}
+
+// Returns the variables that have room to move the row's basic variable by `sign`.
+fn Solver.helpers(self, row: Row, sign: Int) -> List<Size> {
+  row.weights.filter_map((variable, weight) => {
+    end = @bounds[variable].end_toward(sign * weight.sign())
+    if end is some(bound) and bound == @values[variable] { none } else { some(variable) }
+  })
+}
+
+// Puts the row's basic variable at `target`, and makes `entering` basic in its place.
+fn Solver.pivot(edit self, at: Size, entering: Size, target: Nudged) {
+  leaving = @tableau.rows[at].basic
+  @tableau.pivot(at, entering)
+  @values[leaving] = target
+  for changed in @tableau.columns[leaving] {
+    row = @tableau.rows[changed]
+    var sum = Nudged.zero()
+    for variable, weight in row.weights { sum = sum.add(@values[variable].mul(weight)) }
+    @values[row.basic] = sum
+    _ = @unchecked.add(row.basic)
+  }
+}
+
+// A row is a sum of multiples of the equations, and its weights for their totals say which.
+fn Solver.conflict(self, study: Study, lines: Set<Int>, stuck: Stuck) -> Proposal {
+  row = @tableau.rows[stuck.row]
+  multipliers = List.filled_by(study.equations.size, at => {
+    total = study.quantities.size + at
+    weight = if total == row.basic {
+      row.scale.neg()
+    } else {
+      row.weights.get(total) else Integer.from_int(0)
+    }
+
+    weight.mul_int(stuck.sign)
+  })
+
+  :conflict(lines_behind(study, lines, row.weights.keys() + [row.basic]), :combination(multipliers))
+}
+
+// Returns those of the lines that put bounds on these variables.
+fn lines_behind(study: Study, lines: Set<Int>, variables: [Size]) -> Set<Int> {
+  first_total = study.quantities.size
+  Set.of(variables.filter_map(variable => {
+    if variable < first_total {
+      study.quantities[variable].figure?.line
+    } else {
+      study.equations[variable - first_total].line
+    }
+  })).intersection(lines)
+}
+
+// Chooses a power of ten for the nudge that keeps every quantity in its range. A smaller one would
+// too, so making it smaller for one quantity can't spoil another.
+fn Solver.exact_values(self, ranges: [Interval]) -> Values {
+  var fineness = Integer.from_int(1), common = Integer.from_int(1)
+  for at, range in ranges {
+    scale = @scale_of(at)
+    while not range.contains(@values[at].numerator(fineness), scale.mul(fineness)) {
+      fineness = fineness.mul_int(10)
+    }
+
+    common = common.mul(divide_exactly(scale, gcd(common, scale)))
+  }
+
+  numerators = List.filled_by(ranges.size, at => {
+    @values[at].numerator(fineness).mul(divide_exactly(common, @scale_of(at)))
+  })
+
+  Values { numerators, denominator: common.mul(fineness) }
+}
+
+fn Solver.scale_of(self, variable: Size) -> Integer {
+  if @tableau.row_of[variable] is some(at) { @tableau.rows[at].scale } else { Integer.from_int(1) }
+}
