@@ -1,0 +1,99 @@
+// Reaches a verdict on a study. The solver proposes each answer, and it only counts once its
+// evidence has passed a proved check.
+import ./simplex { Solver }
+import ./study { Point, Study, Values }
+
+pub type Verdict = consistent(Values) | conflict(lines: Set<Int>)
+
+// Whether any choice from these lines agrees, so long as it leaves out `dropped`.
+pub spec fn agrees_without(study: Study, lines: Set<Int>, dropped: Int) -> Bool {
+  every rest: Set<Int> {
+    if lines.has_all(rest) and not rest.has(dropped) { study.agrees(rest) }
+  }
+}
+
+pub fn judge(study: Study) -> Verdict {
+  // Values that are offered make every statement true.
+  claim if result is :consistent(values) { study.is_fit_by(study.lines(), values.point()) }
+
+  // A conflict is made of the study's statements, no values fit it, and it needs all of them.
+  claim if result is :conflict(lines) {
+    study.lines().has_all(lines)
+      and not study.agrees(lines)
+      and every dropped in lines { agrees_without(study, lines, dropped) }
+  }
+
+  // The harm: a study whose figures could all be true is never accused.
+  claim if study.agrees(study.lines()) { result is :consistent(_) }
+
+  var solver = Solver.new(study)
+  match take decide(edit solver, study, study.lines()) {
+    :consistent(values) => :consistent(values)
+    :conflict(lines) => {
+      proof fewer_lines_agree(study, study.lines(), lines)
+      :conflict(minimize(edit solver, study, lines))
+    }
+  }
+}
+
+// Tries the conflict without each of its lines in turn, and drops those that it doesn't need.
+fn minimize(edit solver: Solver, study: Study, conflict: Set<Int>) -> Set<Int> {
+  proved require not study.agrees(conflict)
+  claim conflict.has_all(result) and not study.agrees(result)
+  claim every dropped in result { agrees_without(study, result, dropped) }
+
+  candidates = conflict.keys()
+  var kept = copy conflict
+  for at, line in candidates {
+    invariant conflict.has_all(kept) and not study.agrees(kept)
+    invariant every tried in candidates[..at] {
+      if kept.has(tried) { agrees_without(study, kept, tried) }
+    }
+
+    var others = copy kept
+    _ = others.swap_remove(line)
+    if decide(edit solver, study, others) is :conflict(_) {
+      kept = others
+    } else {
+      prove every rest: Set<Int> {
+        if kept.has_all(rest) and not rest.has(line) { study.agrees(rest) }
+      } by {
+        fewer_lines_agree(study, others, rest)
+      }
+    }
+  }
+
+  kept
+}
+
+// Decides whether the statements on these lines agree. A conflict may have lines to spare.
+fn decide(edit solver: Solver, study: Study, lines: Set<Int>) -> Verdict {
+  claim match result {
+    :consistent(values) => study.is_fit_by(lines, values.point()) and study.agrees(lines)
+    :conflict(used) => lines.has_all(used) and not study.agrees(used) and not study.agrees(lines)
+  }
+
+  match take solver.propose(study, lines) {
+    :fit(values) => {
+      if not study.accepts(lines, values) { panic("the solver's values don't fit") }
+      :consistent(values)
+    }
+    :conflict(used, refutation) => {
+      if not (lines.has_all(used) and refutation.refutes(study, used)) {
+        panic("the solver's refutation doesn't hold")
+      }
+
+      proof fewer_lines_agree(study, lines, used)
+      :conflict(used)
+    }
+  }
+}
+
+proof fn fewer_lines_agree(study: Study, lines: Set<Int>, fewer: Set<Int>) {
+  require lines.has_all(fewer)
+  claim if study.agrees(lines) { study.agrees(fewer) }
+
+  prove every point: Point {
+    if study.is_fit_by(lines, point) { study.is_fit_by(fewer, point) }
+  }
+}
