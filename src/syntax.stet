@@ -1,0 +1,207 @@
+// Splits a study's file into lines, and works out what each one says. Names aren't looked up here.
+import big
+import scan { Scanner }
+import ./numeral { Numeral }
+
+// Something in the file that can't be understood.
+pub data Mistake { line: Int, message: Text }
+
+pub table Unit | suffix: Str | description: Str {
+  percentage   | "%"         | "a percentage"
+  plain        | ""          | "a plain number"
+}
+
+// The kinds of figure, with the limits that each one's value is within.
+pub table Kind | unit: Unit  | low: Int? | high: Int? {
+  percent      | :percentage | 0         | 100
+  change       | :percentage | none      | none
+  total        | :plain      | 0         | none
+  number       | :plain      | none      | none
+}
+
+pub data Literal { numeral: Numeral, unit: Unit }
+pub type Operand = name(Text) | literal(Literal)
+
+// The step is one in the last place, unless the file gives another.
+pub data Rounded { value: Numeral, step: Numeral }
+
+// A figure that wasn't printed has no value.
+pub data Declaration { kind: Kind, name: Text, rounded: Rounded? }
+
+pub data Addend { sign: Int, operand: Operand }
+pub data Subgroup { rate: Operand, size: Operand }
+
+pub type Relationship =
+  // These add up to zero, so those from the right of the `=` have their signs changed.
+  | sum(List<Addend>)
+  | average(overall: Operand, List<Subgroup>)
+  | portion(part: Operand, rate: Operand, size: Operand)
+
+pub type Entry =
+  | rounding(Round)
+  | size(name: Text, Numeral)
+  | figure(Declaration)
+  | relationship(Relationship)
+
+// `text` is the line without its comment.
+pub data Line { number: Int, text: Text, entry: Entry }
+
+// Leaves out the lines that are blank or only have a comment.
+pub fn parse(source: Str) -> List<Line> {
+  var lines = List<Line>()
+  for index, whole in source.trim_prefix("\u{feff}").lines() {
+    text = whole.cut('#').0.trim()
+    if text.is_empty() { continue }
+    entry = parse_entry(text) catch e { fail Mistake { line: index + 1, message: e.message } }
+    lines.push(Line { number: index + 1, text, entry })
+  }
+
+  lines
+}
+
+const letters = ascii_set_where(c => c is 'a'..='z' | 'A'..='Z')
+const name_bytes = ascii_set_where(c => c is 'a'..='z' | 'A'..='Z' | '0'..='9' | '_')
+const numeral_bytes = ascii_set("0123456789.")
+
+// No word is reserved. A relationship never begins with two words, and every other line does.
+fn parse_entry(text: Str) -> Entry {
+  var scanner = scan.new(text)
+  keyword = if is_at_name(edit scanner) { scanner.eat_word(name_bytes) } else { "" }
+  entry = if is_at_name(edit scanner) {
+    parse_declaration(edit scanner, keyword)
+  } else {
+    scanner = scan.new(text)
+    Entry.relationship(parse_relationship(edit scanner))
+  }
+
+  if scanner.skip_to_token() is not none { fail expected(edit scanner, "the end of the line") }
+  entry
+}
+
+fn parse_declaration(edit scanner: Scanner, keyword: Str) -> Entry {
+  if keyword == "rounding" { return :rounding(parse_rule(edit scanner)) }
+  if keyword == "size" {
+    name = parse_name_and_equals(edit scanner)
+    return :size(name, parse_amount(edit scanner, :plain))
+  }
+
+  kind = Kind.from_name(keyword) else fail scanner.error(
+    "expected rounding, size, percent, change, total or number, but found \"{keyword}\""
+  )
+  name = parse_name_and_equals(edit scanner)
+  if scanner.eat_token("?") { return :figure(Declaration { kind, name, rounded: none }) }
+  value = parse_amount(edit scanner, kind.unit)
+  step = if scanner.eat_keyword("step", name_bytes) {
+    parse_amount(edit scanner, kind.unit)
+  } else {
+    Numeral { digits: big.Integer.from_int(1), places: value.places }
+  }
+
+  :figure(Declaration { kind, name, rounded: Rounded { value, step } })
+}
+
+pub fn rule_name(rule: Round) -> Text { rule.name.replace("_", "-") }
+
+fn parse_rule(edit scanner: Scanner) -> Round {
+  for rule in Round.all {
+    if scanner.eat_keyword(rule_name(rule), name_bytes) { return rule }
+  }
+
+  fail expected(edit scanner, "half-up, half-down, half-even, up, down, ceiling or floor")
+}
+
+fn parse_name_and_equals(edit scanner: Scanner) -> Text {
+  name = scanner.eat_word(name_bytes)
+  expect_symbol(edit scanner, "=")
+  name
+}
+
+fn parse_relationship(edit scanner: Scanner) -> Relationship {
+  left = parse_side(edit scanner)
+  expect_symbol(edit scanner, "=")
+  right = parse_side(edit scanner)
+  if left is [only] and right is [first] {
+    if first.operand is :name("average") and scanner.eat_token("(") {
+      return :average(only.operand, parse_subgroups(edit scanner))
+    }
+
+    if scanner.eat_keyword("of", name_bytes) {
+      return :portion(only.operand, first.operand, parse_operand(edit scanner))
+    }
+  }
+
+  :sum(left + right.map(addend => Addend { ..addend, sign: -addend.sign }))
+}
+
+fn parse_side(edit scanner: Scanner) -> List<Addend> {
+  var addends = List<Addend>(), sign = 1
+  loop {
+    addends.push(Addend { sign, operand: parse_operand(edit scanner) })
+    sign = if scanner.eat_token("+") {
+      1
+    } else if scanner.eat_token("-") {
+      -1
+    } else {
+      return addends
+    }
+  }
+}
+
+fn parse_subgroups(edit scanner: Scanner) -> List<Subgroup> {
+  var subgroups = List<Subgroup>()
+  loop {
+    rate = parse_operand(edit scanner)
+    if not scanner.eat_keyword("by", name_bytes) {
+      fail expected(edit scanner, "\"by\" and a size")
+    }
+
+    subgroups.push(Subgroup { rate, size: parse_operand(edit scanner) })
+    if scanner.eat_token(")") { return subgroups }
+    if not scanner.eat_token(",") { fail expected(edit scanner, "\",\" or \")\"") }
+  }
+}
+
+fn parse_operand(edit scanner: Scanner) -> Operand {
+  if is_at_name(edit scanner) { return :name(scanner.eat_word(name_bytes)) }
+  :literal(parse_literal(edit scanner, "a name or a number"))
+}
+
+// The % sign has to match, or 0.45 might be taken for 45%.
+fn parse_amount(edit scanner: Scanner, unit: Unit) -> Numeral {
+  literal = parse_literal(edit scanner, "a number")
+  if literal.unit != unit {
+    written = "{literal.numeral.text()}{literal.unit.suffix}"
+    fail scanner.error("expected {unit.description}, as in 12{unit.suffix}, but found {written}")
+  }
+
+  literal.numeral
+}
+
+fn parse_literal(edit scanner: Scanner, wanted: Str) -> Literal {
+  _ = scanner.skip_to_token()
+  var ahead = scanner
+  _ = ahead.eat("-") or ahead.eat("+")
+  ahead.skip_while(numeral_bytes)
+  numeral =
+    Numeral.parse(ahead.text_since(scanner.offset())) else fail expected(edit scanner, wanted)
+  scanner = ahead
+  Literal { numeral, unit: if scanner.eat_token("%") { :percentage } else { :plain } }
+}
+
+fn is_at_name(edit scanner: Scanner) -> Bool {
+  scanner.skip_to_token() is some(byte) and letters.has(byte)
+}
+
+fn expect_symbol(edit scanner: Scanner, symbol: Str) {
+  if not scanner.eat_token(symbol) { fail expected(edit scanner, "\"{symbol}\"") }
+}
+
+fn expected(edit scanner: Scanner, wanted: Str) -> scan.ParseError {
+  found = if scanner.skip_to_token() is none {
+    "the end of the line"
+  } else {
+    "\"{scanner.rest.cut(' ').0}\""
+  }
+
+  scanner.error("expected {wanted}, but found {found}")
+}
