@@ -22,6 +22,15 @@ pub table Kind | unit: Unit  | low: Int? | high: Int? {
 pub data Literal { numeral: Numeral, unit: Unit }
 pub type Operand = name(Text) | literal(Literal)
 
+pub fn Literal.text(self) -> Text { "{@numeral.text()}{@unit.suffix}" }
+
+pub fn Operand.text(self) -> Text {
+  match self {
+    :name(name) => name
+    :literal(literal) => literal.text()
+  }
+}
+
 // The step is one in the last place, unless the file gives another.
 pub data Rounded { value: Numeral, step: Numeral }
 
@@ -170,8 +179,9 @@ fn parse_operand(edit scanner: Scanner) -> Operand {
 fn parse_amount(edit scanner: Scanner, unit: Unit) -> Numeral {
   literal = parse_literal(edit scanner, "a number")
   if literal.unit != unit {
-    written = "{literal.numeral.text()}{literal.unit.suffix}"
-    fail scanner.error("expected {unit.description}, as in 12{unit.suffix}, but found {written}")
+    fail scanner.error(
+      "expected {unit.description}, as in 12{unit.suffix}, but found {literal.text()}"
+    )
   }
 
   literal.numeral
