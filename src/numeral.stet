@@ -31,18 +31,17 @@ pub fn Numeral.text(self) -> Text {
 
 pub fn power_of_ten(exponent: Size) -> Integer { Integer.from_int(10).pow(exponent) }
 
-// Writes the fraction as a decimal if it has one that ends, and otherwise in lowest terms, as
-// 100/3. `unit` goes after the number.
-pub fn exact_text(numerator: Integer, denominator: Integer, unit: Str = "") -> Text {
+// Writes the fraction as a decimal if that ends, and otherwise in lowest terms, as in 100/3.
+pub fn exact_text(numerator: Integer, denominator: Integer) -> Text {
   require denominator.sign() > 0
 
   common = gcd(numerator, denominator)
   top = divide_exactly(numerator, common)
   bottom = divide_exactly(denominator, common)
   if places_needed(bottom) is some(places) {
-    "{rounded(top, bottom, places).text()}{unit}"
+    rounded(top, bottom, places).text()
   } else {
-    "{top}/{bottom}{unit}"
+    "{top}/{bottom}"
   }
 }
 

@@ -6,11 +6,9 @@ import ./numeral { Numeral, power_of_ten }
 import ./relationships { Group }
 import ./rounding { Printed }
 import ./study { Equation, Figure, Quantity, Study, Term }
-import ./syntax {
-  Declaration, Entry, Kind, Line, Literal, Mistake, Operand, Relationship, Rounded, Unit,
-}
+import ./syntax { Declaration, Entry, Line, Literal, Mistake, Operand, Relationship, Rounded, Unit }
 
-pub type Role = size(Integer) | figure(Kind)
+pub type Role = size(Integer) | figure(Declaration)
 pub data Label { line: Int, name: Text, role: Role }
 
 pub data Paper {
@@ -26,8 +24,10 @@ pub data Paper {
 }
 
 pub fn Label.unit(self) -> Unit {
-  if @role is :figure(kind) { kind.unit } else { :plain }
+  if @role is :figure(declaration) { declaration.kind.unit } else { :plain }
 }
+
+pub fn Paper.text_of(self, line: Int) -> Str { @texts.get(line) else panic("the line is blank") }
 
 pub fn read(source: Str) -> Paper {
   lines = syntax.parse(source)
@@ -100,11 +100,12 @@ fn Builder.declare(edit self, line: Line) {
       role = Role.size(as_size(line.number, numeral))
       @add_named(Label { line: line.number, name, role }, @exactly(numeral))
     }
-    :figure(Declaration { kind, name, rounded }) => {
+    :figure(declaration) => {
+      Declaration { kind, name, rounded } = declaration
       limits = Interval { low: @limit(kind.low), high: @limit(kind.high) }
       figure = rounded.map(it => Figure { line: line.number, printed: @printed(line.number, it) })
       @add_named(
-        Label { line: line.number, name, role: :figure(kind) },
+        Label { line: line.number, name, role: :figure(declaration) },
         Quantity { limits, figure },
       )
     }

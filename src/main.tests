@@ -1,0 +1,124 @@
+// These tests run the real main on a simulated machine.
+import server/scenarios { CommandResult, run_command, start_command, write_file }
+
+fn with_tool(scene: fn()) { scenarios.run(main, autostart: false, scene) }
+
+fn file_of(lines: [Str]) -> Text { lines.join("\n") + "\n" }
+
+fn expect_report(study: [Str], exit_code: u8, printed: [Str]) {
+  write_file("study", file_of(study))
+  expect run_command("study") == CommandResult { exit_code, stdout: file_of(printed) }
+}
+
+test "values are shown exactly, as fractions if need be" with scenarios {
+  study = [
+    "rounding half-up", "percent yes = 33%", "percent no = ?", "size n = 60", "total cost = 12.50",
+    "20 = yes of n", "yes + no = 100%",
+  ]
+  with_tool(() => expect_report(study, 0, [
+    "Consistent: these statements can all be true.",
+    "",
+    "figure  printed  could be",
+    "yes     33%      100/3% (about 33.333333%)",
+    "no      ?        200/3% (about 66.666667%)",
+    "cost    12.50    12.5",
+  ]))
+}
+
+test "a conflict shows its ranges and sizes, and nothing else" with scenarios {
+  study = [
+    "rounding half-even",
+    "size men = 300",
+    "size women = 100",
+    "size others = 7",
+    "percent m = 10.0%  # Table 1",
+    "percent w = 50.1%",
+    "percent all = 30%",
+    "percent rest = 70%",
+    "all + rest = 100%",
+    "all = average(m by men, w by women)",
+  ]
+  with_tool(() => expect_report(study, 1, [
+    "Conflict: these 4 statements can't all be true. Drop any one, and the others can.",
+    "",
+    "line 5: percent m = 10.0%  (rounding half-even, so 9.95% <= m <= 10.05%)",
+    "line 6: percent w = 50.1%  (rounding half-even, so 50.05% < w < 50.15%)",
+    "line 7: percent all = 30%  (rounding half-even, so 29.5% <= all <= 30.5%)",
+    "line 10: all = average(m by men, w by women)",
+    "",
+    "Taken as given:",
+    "line 2: size men = 300",
+    "line 3: size women = 100",
+  ]))
+}
+
+test "a conflict names the limits that it may rely on" with scenarios {
+  with_tool(() => {
+    expect_report(["rounding down", "total part = 12", "total rest = 3", "part + rest = 10"], 1, [
+      "Conflict: these 2 statements can't all be true. Drop any one, and the others can.",
+      "",
+      "line 2: total part = 12  (rounding down, so 12 <= part < 13)",
+      "line 4: part + rest = 10",
+      "",
+      "Taken as given:",
+      "line 3: rest is a total, so 0 <= rest",
+    ])
+    expect_report(["rounding half-up", "percent a = 101%"], 1, [
+      "Conflict: this statement can't be true.",
+      "",
+      "line 2: percent a = 101%  (rounding half-up, so 100.5% <= a < 101.5%)",
+      "",
+      "Taken as given:",
+      "line 2: a is a percent, so 0% <= a <= 100%",
+    ])
+  })
+}
+
+test "a study can come from standard input" with scenarios {
+  with_tool(() => {
+    expect run_command(each("", "-"), input: "size n = 3\n1 + 2 = n")
+      == CommandResult { stdout: "Consistent: these statements can all be true.\n" }
+  })
+}
+
+fn refusal(message: Str) -> CommandResult {
+  CommandResult { exit_code: 2, stderr: "addsup: {message}\n" }
+}
+
+test "a file that isn't understood gets no verdict" with scenarios {
+  with_tool(() => {
+    expect run_command("missing") == refusal(`"missing": no such file or folder`)
+    expect run_command("", input: "\na = 1") == refusal("line 2: a isn't declared")
+    expect run_command("", input: "# nothing")
+      == refusal("there are no printed figures or relationships to check")
+    write_file("latin", [u8(0xe9)])
+    expect run_command("latin") == refusal("the study isn't UTF-8 text")
+    expect not run_command("", input: "a = \u{1b}[2J").stderr.has(0x1b)
+  })
+}
+
+test "a report that's lost isn't taken for a verdict" with scenarios {
+  with_tool(() => {
+    write_file("study", "1 = 1")
+    process = start_command("study")
+    process.close_output()
+    expect process.wait_for_exit(1m) == 3
+  })
+}
+
+test "a damaged study gets a report or a mistake" (position: u16, new_byte: Ascii?) {
+  var input = file_of([
+    "rounding half-up",
+    "size n = 60",
+    "percent a = 45.5%",
+    "change b = ?",
+    "total c = 30 step 5",
+    "a - b = -1.5%",
+    "c = a of n",
+    "a = average(b by n, 40% by 7)",
+  ]).into_bytes()
+  index = Int(position) % input.size
+  if new_byte is some(byte) { input[index] = byte } else { _ = input.remove(index) }
+  written = paper.read(input.utf8_lossy()) catch _ { return }
+  expect report.describe(written, verdict.judge(written.study)).starts_with("Con")
+}
