@@ -90,18 +90,89 @@ fn Solver.move(edit self, variable: Size, target: Nudged) {
 // A row whose basic variable has to move by `sign`, while all its others are at their bounds.
 data Stuck { row: Size, sign: Int }
 
-// Always choosing the lowest variable is Bland's rule, which can't go around in a circle.
+// Brings the basic variables into their bounds one at a time, and never lets one back out.
 fn Solver.search(edit self) -> Stuck? {
   while @unchecked.pop_first() is some(variable) {
-    at = @tableau.row_of[variable] else continue
-    row = @tableau.rows[at]
-    correction = @bounds[variable].correction(@values[variable], row.scale) else continue
-    entering = @helpers(row, correction.sign).min()
-      else return Stuck { row: at, sign: correction.sign }
-    @pivot(at, entering, correction.target)
+    if @repair(variable) is some(stuck) { return stuck }
   }
 
   none
+}
+
+// Moves a variable toward its bounds until it's within them, or can go no further.
+fn Solver.repair(edit self, variable: Size) -> Stuck? {
+  var is_stalled = false
+  while @tableau.row_of[variable] is some(at) {
+    row = @tableau.rows[at]
+    correction = @bounds[variable].correction(@values[variable], row.scale) else break
+
+    // The largest weight tends to get there in the fewest steps. But only steps that go nowhere
+    // can form a circle, so after one of those, Bland's rule takes the lowest variable.
+    helpers = @helpers(row, correction.sign)
+    choice = if is_stalled { helpers.min() } else { heaviest(row, helpers) }
+    entering = choice else return Stuck { row: at, sign: correction.sign }
+
+    weight = row.weight(entering)
+    goal = @stop_at(variable, correction.target, weight.mul_int(correction.sign * weight.sign()))
+    stop = @first_stop(entering, correction.sign * weight.sign(), goal)
+    is_stalled = stop.gap == Nudged.zero()
+    if @tableau.row_of[stop.variable] is some(blocking) {
+      @pivot(blocking, entering, stop.bound)
+    } else {
+      @move(entering, stop.bound)
+    }
+  }
+
+  none
+}
+
+fn heaviest(row: Row, variables: [Size]) -> Size? {
+  var best = try variables.first()
+  for variable in variables {
+    if row.weight(variable).magnitude.compare(row.weight(best).magnitude) > 0 { best = variable }
+  }
+
+  best
+}
+
+// A variable meets a bound once the entering one has moved by `gap / speed`. The speed is positive.
+data Stop { variable: Size, bound: Nudged, gap: Nudged, speed: Integer }
+
+// `velocity` is how much the variable's entry in `values` changes as the entering one moves by 1.
+fn Solver.stop_at(self, variable: Size, bound: Nudged, velocity: Integer) -> Stop {
+  gap = bound.mul(@scale_of(variable)).sub(@values[variable])
+  Stop {
+    variable,
+    bound,
+    gap: if velocity.negative { Nudged.zero().sub(gap) } else { gap },
+    speed: velocity.abs(),
+  }
+}
+
+// Ties go to the lowest variable, as Bland's rule asks.
+fn Stop.comes_before(self, other: Stop) -> Bool {
+  mine = @gap.mul(other.speed)
+  theirs = other.gap.mul(@speed)
+  mine.is_below(theirs) or (mine == theirs and @variable < other.variable)
+}
+
+// Returns the first bound that's met as `entering` moves by `sign`, which is `goal` at the latest.
+fn Solver.first_stop(self, entering: Size, sign: Int, take goal: Stop) -> Stop {
+  var velocities: List<(Size, Integer)> = [(entering, Integer.from_int(sign))]
+  for at in @tableau.columns[entering] {
+    row = @tableau.rows[at]
+    velocities.push((row.basic, row.weight(entering).mul_int(sign)))
+  }
+
+  var first = goal
+  for (variable, velocity) in velocities {
+    bound = @bounds[variable].end_toward(velocity.sign()) else continue
+    stop = @stop_at(variable, bound, velocity)
+    is_already_past = stop.gap.is_below(Nudged.zero())
+    if not is_already_past and stop.comes_before(first) { first = stop }
+  }
+
+  first
 }
 
 // Returns the variables that have room to move the row's basic variable by `sign`.
