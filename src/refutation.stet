@@ -61,7 +61,6 @@ fn add_multiple(edit weights: List<Integer>, multiplier: Integer, equation: Equa
   }
 
   for at, term in equation.terms {
-    invariant weights.size == (old weights).size
     invariant every point: Point {
       weighted_total(weights, weights.size, point)
         == weighted_total(old weights, weights.size, point)

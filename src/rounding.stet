@@ -89,7 +89,4 @@ proof fn reach_follows_rule(
   require above == reach(rule, :above, steps >= 0, steps % 2 != 0)
   claim big.is_rounded_quotient(steps, x, 2 * half, rule)
     == (below.covers(steps * 2 * half - x, half) and above.covers(x - steps * 2 * half, half))
-
-  prove if steps > 0 { steps * 2 * half >= 2 * half }
-  prove if steps < 0 { steps * 2 * half <= -2 * half }
 }

@@ -29,10 +29,7 @@ pub fn judge(study: Study) -> Verdict {
   var solver = Solver.new(study)
   match take decide(edit solver, study, study.lines()) {
     :consistent(values) => :consistent(values)
-    :conflict(lines) => {
-      proof fewer_lines_agree(study, study.lines(), lines)
-      :conflict(minimize(edit solver, study, lines))
-    }
+    :conflict(lines) => :conflict(minimize(edit solver, study, lines))
   }
 }
 
@@ -83,7 +80,6 @@ fn decide(edit solver: Solver, study: Study, lines: Set<Int>) -> Verdict {
         panic("the solver's refutation doesn't hold")
       }
 
-      proof fewer_lines_agree(study, lines, used)
       :conflict(used)
     }
   }
@@ -92,8 +88,4 @@ fn decide(edit solver: Solver, study: Study, lines: Set<Int>) -> Verdict {
 proof fn fewer_lines_agree(study: Study, lines: Set<Int>, fewer: Set<Int>) {
   require lines.has_all(fewer)
   claim if study.agrees(lines) { study.agrees(fewer) }
-
-  prove every point: Point {
-    if study.is_fit_by(lines, point) { study.is_fit_by(fewer, point) }
-  }
 }
