@@ -60,13 +60,12 @@ fn most_places(entry: Entry) -> Size {
     :rounding(_) | :size(_, _) => 0
     :figure(declaration) =>
       declaration.rounded.map(it => max(it.value.places, it.step.places)) else 0
-    :relationship(relationship) => operands(relationship)
-        .filter_map(operand => {
-          if operand is :literal(literal) { some(literal.numeral.places) } else { none }
-        })
-        .max()
-      else 0
+    :relationship(relationship) => operands(relationship).map(it => places_in(it)).max() else 0
   }
+}
+
+fn places_in(operand: Operand) -> Size {
+  if operand is :literal(literal) { literal.numeral.places } else { 0 }
 }
 
 fn operands(relationship: Relationship) -> List<Operand> {
