@@ -12,3 +12,15 @@
 3. The values that are offered, exactly as they're shown, satisfy every relationship and round back to what was printed.
 4. A conflict is minimal: drop any one of its statements, and the rest agree.
 5. Every well-formed study gets a verdict, and a file that isn't understood gets none.
+
+## Other rules
+- A file with no printed figure and no relationship is refused, and isn't called consistent.
+- Only the first mistake that's found in a file is reported.
+- A relationship may be above the names that it uses, but a printed figure has to be below a `rounding` line.
+- A `percent` or a `total` whose printed value is outside its limits is a conflict by itself, and not a mistake in the file.
+- A percentage has to have its `%`, even in a `step`, and no other number may.
+- A figure has to be a multiple of its step.
+- -0.0 is read as 0.0, so it doesn't say that the value was negative.
+- A subgroup may be empty, but an average whose subgroups are all empty is refused.
+- If the printed values fit as they are, they're the ones offered.
+- "Taken as given" lists the sizes and limits that a conflict may rely on. Unlike its statements, they needn't all be needed.
