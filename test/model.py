@@ -1,29 +1,16 @@
 #!/usr/bin/env python3
 """Checks what the built program prints for random studies, against a model that shares nothing
-with it: Python's fractions, its decimal rounding, and Fourier-Motzkin elimination."""
-import decimal
+with it: reference.py, and Fourier-Motzkin elimination."""
 import os
 import random
-import re
-import subprocess
-from collections import Counter, namedtuple
+from collections import Counter
 from decimal import Decimal
 from fractions import Fraction
 
-decimal.getcontext().prec = 200
-RULES = ["half-up", "half-down", "half-even", "up", "down", "ceiling", "floor"]
-LIMITS = {"percent": (0, 100), "change": (None, None), "total": (0, None), "number": (None, None)}
-Figure = namedtuple("Figure", "name value step rule")
+from reference import LIMITS, RULES, Figure, Study, check_values, range_of, read_conflict, rounded, run
 
 
-def rounded(x, step, rule):
-    steps = Fraction(x) / Fraction(step)
-    mode = "ROUND_" + rule.upper().replace("-", "_")
-    return (Decimal(steps.numerator) / steps.denominator).quantize(1, mode) * step
-
-
-# A form maps names to weights, and None to a constant. A constraint is (form, is_strict), and says
-# that the form is above zero, or else at least zero.
+# A constraint is (form, is_strict), and says that the form is above zero, or else at least zero.
 def bound(name, sign, at, is_strict):
     return {name: Fraction(sign), None: -sign * Fraction(at)}, is_strict
 
@@ -31,14 +18,7 @@ def bound(name, sign, at, is_strict):
 def constraints_of(statement):
     if not isinstance(statement, Figure):
         return [(statement, False), ({name: -w for name, w in statement.items()}, False)]
-
-    # Finds the ends by trying every quarter of a step. An end between two boundaries is open.
-    name, value, step, rule = statement
-    quarters = [q for q in range(-4, 5) if rounded(value + q * step / 4, step, rule) == value]
-    return [
-        bound(name, sign, value + (q - sign * (q % 2)) * step / 4, q % 2 == 1)
-        for sign, q in [(1, min(quarters)), (-1, max(quarters))]
-    ]
+    return [bound(statement.name, sign, *end) for sign, end in zip([1, -1], range_of(statement))]
 
 
 def agree(kinds, statements):
@@ -72,21 +52,19 @@ def tightest(system):
     return [({**dict(key), None: at}, not is_closed) for key, (at, is_closed) in best.items()]
 
 
-class Study:
+class Draft:
     """Is made from true values, many of them on boundaries. Then some figures are misprinted."""
 
     def __init__(self, rng, misprints):
         self.rng, self.misprints = rng, misprints
-        self.lines, self.statements, self.kinds, self.truth = [], {}, {}, {}
+        self.lines, self.kinds, self.truth = [], {}, {}
         for _ in range(3):
             self.add_figure("%", Fraction(rng.randint(-4, 200), 4))
         for _ in range(rng.randint(1, 3)):
             rng.choice([self.add_sum, self.add_whole, self.add_average, self.add_portion])()
 
-    def add(self, text, statement=None):
+    def add(self, text):
         self.lines.append(text)
-        if statement is not None:
-            self.statements[len(self.lines)] = statement
 
     def add_figure(self, unit, x):
         rng, name = self.rng, f"x{len(self.kinds)}"
@@ -104,7 +82,7 @@ class Study:
         value = rounded(x, step, rule) + slip * step
         given_step = "" if "1" in str(step) else f" step {step}{unit}"
         self.add(f"rounding {rule}")
-        self.add(f"{kind} {name} = {value}{unit}{given_step}", Figure(name, value, step, rule))
+        self.add(f"{kind} {name} = {value}{unit}{given_step}")
         return name
 
     def add_size(self):
@@ -116,69 +94,50 @@ class Study:
         names = [name for name, kind in self.kinds.items() if kind in ("percent", "change")]
         return [self.rng.choice(names) for _ in range(count)]
 
-    def relate(self, text, terms):
-        form = Counter()
-        for name, weight in terms:
-            form[name] += Fraction(weight)
-        self.add(text, dict(form))
-
     def add_sum(self):
         a, b, c = self.rates(3)
         d = self.add_figure("%", self.truth[a] + self.truth[b] - self.truth[c])
-        self.relate(f"{d} = {a} + {b} - {c}", [(d, -1), (a, 1), (b, 1), (c, -1)])
+        self.add(f"{d} = {a} + {b} - {c}")
 
     def add_whole(self):
         shares = self.rates(2)
         shares.append(self.add_figure("%", 100 - sum(self.truth[name] for name in shares)))
-        self.relate(" + ".join(shares) + " = 100%", [(name, 1) for name in shares] + [(None, -100)])
+        self.add(" + ".join(shares) + " = 100%")
 
     def add_average(self):
         groups = [(rate, *self.add_size()) for rate in self.rates(self.rng.randint(1, 3))]
         terms = [(rate, size / sum(group[2] for group in groups)) for rate, _, size in groups]
         overall = self.add_figure("%", sum(self.truth[rate] * share for rate, share in terms))
         listed = ", ".join(f"{rate} by {size}" for rate, size, _ in groups)
-        self.relate(f"{overall} = average({listed})", terms + [(overall, -1)])
+        self.add(f"{overall} = average({listed})")
 
     def add_portion(self):
         [rate], (written, size) = self.rates(1), self.add_size()
         part = self.add_figure("", self.truth[rate] * size / 100)
-        self.relate(f"{part} = {rate} of {written}", [(part, -1), (rate, size / 100)])
-
-
-def check_values(study, report):
-    values = {name: Fraction(x) for name, x in re.findall(r"^(x\d+) +\S+ +([-\d./]+)", report, re.M)}
-    for name, kind in study.kinds.items():
-        low, high = LIMITS[kind]
-        assert (low is None or low <= values[name]) and (high is None or values[name] <= high)
-    for it in study.statements.values():
-        if isinstance(it, Figure):
-            assert rounded(values[it.name], it.step, it.rule) == it.value
-        else:
-            assert sum(weight * (values[name] if name else 1) for name, weight in it.items()) == 0
+        self.add(f"{part} = {rate} of {written}")
 
 
 def check_conflict(study, report):
-    statements, _, givens = report.partition("Taken as given")
-    conflict = [study.statements[int(n)] for n in re.findall(r"^line (\d+):", statements, re.M)]
+    lines, named_kinds = read_conflict(study, report)
+    conflict = [study.statements[line] for line in lines]
     for at in range(len(conflict)):
         assert agree(study.kinds, conflict[:at] + conflict[at + 1 :]), "it isn't minimal"
 
     # The conflict has to stand with only those limits that the report names.
-    kinds = {name: kind if f" {name} is a" in givens else "number" for name, kind in study.kinds.items()}
-    assert not agree(kinds, conflict), "it isn't a conflict"
+    assert not agree(named_kinds, conflict), "it isn't a conflict"
 
 
 exit_codes = Counter()
 for seed in range(int(os.environ.get("STUDIES", 1000))):
-    study = Study(random.Random(seed), misprints=[0, 0.3, 0.6][seed % 3])
-    text = "\n".join(study.lines)
-    run = subprocess.run([os.environ["PROGRAM"]], input=text, capture_output=True, text=True)
-    exit_codes[run.returncode] += 1
+    draft = Draft(random.Random(seed), misprints=[0, 0.3, 0.6][seed % 3])
+    study = Study("\n".join(draft.lines))
+    result = run(study.source)
+    exit_codes[result.returncode] += 1
     try:
-        assert run.returncode == 0 or study.misprints > 0, "an honest study was accused"
-        {0: check_values, 1: check_conflict}[run.returncode](study, run.stdout)
+        assert result.returncode == 0 or draft.misprints > 0, "an honest study was accused"
+        {0: check_values, 1: check_conflict}[result.returncode](study, result.stdout)
     except Exception:
-        print(f"seed {seed}:\n{text}\n\n{run.stdout}{run.stderr}")
+        print(f"seed {seed}:\n{study.source}\n\n{result.stdout}{result.stderr}")
         raise
 
 print(f"{exit_codes[0]} consistent, {exit_codes[1]} in conflict")

@@ -1,0 +1,185 @@
+"""Reads a study and the program's report on it, and checks every line of that report. It shares
+nothing with the program: it uses Python's fractions and its decimal rounding."""
+import os
+import re
+import subprocess
+from collections import Counter, namedtuple
+from decimal import Decimal, getcontext
+from fractions import Fraction
+
+getcontext().prec = 200
+RULES = ["half-up", "half-down", "half-even", "up", "down", "ceiling", "floor"]
+LIMITS = {"percent": (0, 100), "change": (None, None), "total": (0, None), "number": (None, None)}
+SUFFIXES = {"percent": "%", "change": "%", "total": "", "number": ""}
+DECIMAL = r"-?\d+(?:\.\d+)?"
+Figure = namedtuple("Figure", "name value step rule")
+End = namedtuple("End", "at is_open")
+
+
+def rounded(x, step, rule):
+    steps = Fraction(x) / Fraction(step)
+    mode = "ROUND_" + rule.upper().replace("-", "_")
+    return (Decimal(steps.numerator) / steps.denominator).quantize(1, mode) * step
+
+
+def range_of(figure):
+    """Finds the ends by trying every quarter of a step. An end between two boundaries is open."""
+    _, value, step, rule = figure
+    quarters = [q for q in range(-4, 5) if rounded(value + q * step / 4, step, rule) == value]
+    return [
+        End(Fraction(value + (q - sign * (q % 2)) * step / 4), q % 2 == 1)
+        for sign, q in [(1, min(quarters)), (-1, max(quarters))]
+    ]
+
+
+def limits_of(kind):
+    return [None if at is None else End(Fraction(at), False) for at in LIMITS[kind]]
+
+
+class Study:
+    """A statement is a Figure, or a form that has to be zero. A form maps the figures' names to
+    weights, and None to a constant. The source has to have spaces around its operators."""
+
+    def __init__(self, source):
+        self.source = source
+        texts = [line.partition("#")[0].strip() for line in source.split("\n")]
+        self.texts = {line: text for line, text in enumerate(texts, 1) if text}
+        self.kinds, self.sizes, self.declared_on, self.statements = {}, {}, {}, {}
+        relationships = []
+        for line, text in self.texts.items():
+            match text.replace("%", "").split():
+                case ["rounding", rule]:
+                    pass
+                case ["size", name, "=", size]:
+                    self.sizes[name], self.declared_on[name] = int(size), line
+                case [kind, name, "=", value, *step] if kind in LIMITS:
+                    self.kinds[name], self.declared_on[name] = kind, line
+                    if value != "?":
+                        step = Decimal(step[1] if step else f"1e-{len(value.partition('.')[2])}")
+                        self.statements[line] = Figure(name, Decimal(value), step, rule)
+                case _:
+                    relationships.append(line)
+        for line in relationships:
+            self.statements[line] = self.form_of(self.texts[line].replace("%", ""))
+
+    def form_of(self, text):
+        if found := re.fullmatch(r"(\S+) = average\((.*)\)", text):
+            groups = [group.split(" by ") for group in found[2].split(", ")]
+            everyone = sum(self.exact(size) for _, size in groups)
+            terms = [(found[1], -1)] + [(rate, self.exact(n) / everyone) for rate, n in groups]
+        elif found := re.fullmatch(r"(\S+) = (\S+) of (\S+)", text):
+            terms = [(found[1], -1), (found[2], self.exact(found[3]) / 100)]
+        else:
+            terms = []
+            for side, words in zip([1, -1], text.split(" = ")):
+                for sign, word in re.findall(r"([-+]) (\S+)", "+ " + words):
+                    terms.append((word, side if sign == "+" else -side))
+
+        form = Counter()
+        for word, weight in terms:
+            if word in self.kinds:
+                form[word] += Fraction(weight)
+            else:
+                form[None] += weight * self.exact(word)
+        return dict(form)
+
+    def exact(self, word):
+        return Fraction(self.sizes.get(word, word))
+
+    def is_fit_by(self, values):
+        for name, kind in self.kinds.items():
+            low, high = LIMITS[kind]
+            if (low is not None and values[name] < low) or (high is not None and values[name] > high):
+                return False
+        return all(
+            rounded(values[it.name], it.step, it.rule) == it.value
+            if isinstance(it, Figure)
+            else sum(weight * (values[name] if name else 1) for name, weight in it.items()) == 0
+            for it in self.statements.values()
+        )
+
+
+def run(source):
+    return subprocess.run(
+        [os.environ["PROGRAM"]], input=source, capture_output=True, text=True, timeout=120
+    )
+
+
+def check_values(study, report):
+    """Checks a report that says that the study is consistent."""
+    heading, blank, columns, *rows = report.splitlines()
+    assert (heading, blank) == ("Consistent: these statements can all be true.", "")
+    assert columns.split() == ["figure", "printed", "could", "be"]
+
+    printed = {it.name: it.value for it in study.statements.values() if isinstance(it, Figure)}
+    values = {}
+    for (name, kind), row in zip(study.kinds.items(), rows, strict=True):
+        unit = SUFFIXES[kind]
+        shown_name, shown_printed, shown = row.split(maxsplit=2)
+        assert shown_name == name, row
+        assert shown_printed == (f"{printed[name] + 0:f}{unit}" if name in printed else "?"), row
+        if found := re.fullmatch(rf"(-?\d+/\d+){unit} \(about ({DECIMAL}){unit}\)", shown):
+            last_place = Decimal(f"1e-{len(found[2].partition('.')[2])}")
+            assert rounded(found[1], last_place, "half-even") == Decimal(found[2]), row
+        else:
+            found = re.fullmatch(rf"({DECIMAL}){unit}", shown)
+        values[name] = Fraction(found[1])
+
+    assert study.is_fit_by(values), "the values don't fit"
+    as_printed = {name: Fraction(value) for name, value in printed.items()}
+    if len(printed) == len(values) and values != as_printed:
+        assert not study.is_fit_by(as_printed), "the printed values fit, and weren't offered"
+
+
+def read_range(text, name, unit):
+    found = re.fullmatch(rf"(?:({DECIMAL}){unit} (<=?) )?{name}(?: (<=?) ({DECIMAL}){unit})?", text)
+    ends = [(found[1], found[2]), (found[4], found[3])]
+    return [at and End(Fraction(at), comparison == "<") for at, comparison in ends]
+
+
+def read_conflict(study, report):
+    """Checks all that a report of a conflict quotes from the study. Returns the conflict's lines,
+    and a kind for each of its figures that has only the limits that the report names."""
+    heading, quoted, *rest = report.removesuffix("\n").split("\n\n")
+    lines, involved = [], set()
+    for row in quoted.split("\n"):
+        line = int(re.match(r"line (\d+): ", row)[1])
+        statement, start = study.statements[line], f"line {line}: {study.texts[line]}"
+        if isinstance(statement, Figure):
+            name, unit = statement.name, SUFFIXES[study.kinds[statement.name]]
+            shown = re.fullmatch(rf"{re.escape(start)}  \(rounding {statement.rule}, so (.*)\)", row)
+            assert read_range(shown[1], name, unit) == range_of(statement), row
+            involved.add(name)
+        else:
+            assert row == start, row
+            involved |= set(re.findall(r"\w+", study.texts[line])) & study.declared_on.keys()
+        lines.append(line)
+
+    assert lines == sorted(set(lines))
+    assert heading == (
+        "Conflict: this statement can't be true."
+        if len(lines) == 1
+        else f"Conflict: these {len(lines)} statements can't all be true. Drop any one, and the others can."
+    )
+
+    givens = []
+    if rest:
+        [section] = rest
+        title, *givens = section.split("\n")
+        assert title == "Taken as given:" and givens
+
+    # Every size that the conflict uses has to be there, and nothing that it doesn't use may be.
+    kinds = {}
+    for name in sorted(involved, key=study.declared_on.get):
+        line, kind = study.declared_on[name], study.kinds.get(name)
+        start = f"line {line}: {name} is a {kind}, so "
+        if name in study.sizes:
+            assert givens and givens.pop(0) == f"line {line}: {study.texts[line]}", f"size {name}"
+        elif givens and givens[0].startswith(start):
+            shown = givens.pop(0).removeprefix(start)
+            assert read_range(shown, name, SUFFIXES[kind]) == limits_of(kind) != [None, None], shown
+            kinds[name] = kind
+        else:
+            kinds[name] = "number"
+    assert not givens, givens
+    return lines, kinds
