@@ -1,13 +1,14 @@
 #!/usr/bin/env python3
 """Checks what the built program prints for random studies, against a model that shares nothing
-with it: reference.py, and Fourier-Motzkin elimination."""
+with it. That's reference.py, whose own solver is checked here by Fourier-Motzkin elimination."""
 import os
 import random
 from collections import Counter
 from decimal import Decimal
 from fractions import Fraction
 
-from reference import LIMITS, RULES, Figure, Study, check_values, range_of, read_conflict, rounded, run
+from reference import LIMITS, RULES, Figure, Study
+from reference import agree, check_values, range_of, read_conflict, rounded, run
 
 
 # A constraint is (form, is_strict), and says that the form is above zero, or else at least zero.
@@ -21,7 +22,7 @@ def constraints_of(statement):
     return [bound(statement.name, sign, *end) for sign, end in zip([1, -1], range_of(statement))]
 
 
-def agree(kinds, statements):
+def agree_by_elimination(kinds, statements):
     system = [c for statement in statements for c in constraints_of(statement)]
     for name, kind in kinds.items():
         ends = zip([1, -1], LIMITS[kind])
@@ -52,87 +53,130 @@ def tightest(system):
     return [({**dict(key), None: at}, not is_closed) for key, (at, is_closed) in best.items()]
 
 
+def decimal_text(x):
+    """Returns None if the fraction has no short decimal."""
+    x = Fraction(x)
+    return f"{Decimal(x.numerator) / x.denominator:f}" if 10**8 % x.denominator == 0 else None
+
+
 class Draft:
     """Is made from true values, many of them on boundaries. Then some figures are misprinted."""
 
-    def __init__(self, rng, misprints):
-        self.rng, self.misprints = rng, misprints
-        self.lines, self.kinds, self.truth = [], {}, {}
-        for _ in range(3):
+    def __init__(self, rng, relationship_count, misprints):
+        self.rng, self.misprints, self.rule = rng, misprints, None
+        self.lines, self.units, self.truth, self.sizes = [], {}, {}, {}
+        for _ in range(max(3, relationship_count // 2)):
             self.add_figure("%", Fraction(rng.randint(-4, 200), 4))
-        for _ in range(rng.randint(1, 3)):
-            rng.choice([self.add_sum, self.add_whole, self.add_average, self.add_portion])()
+        for _ in range(relationship_count):
+            unit = rng.choice(["%", "%", ""])
+            make = rng.choice([self.sum, self.whole, self.average, self.portion])
+            text = make(unit)
+            self.lines.insert(rng.choice([len(self.lines), rng.randint(0, len(self.lines))]), text)
 
     def add(self, text):
-        self.lines.append(text)
+        self.lines += self.rng.choice([[text]] * 5 + [["", text], [f"  {text}  # rounding up"]])
 
     def add_figure(self, unit, x):
-        rng, name = self.rng, f"x{len(self.kinds)}"
+        rng, name = self.rng, f"x{len(self.units)}"
         if unit == "%":
             kind = "percent" if 0 <= x <= 100 and rng.random() < 0.8 else "change"
         else:
             kind = "total" if x >= 0 and rng.random() < 0.8 else "number"
-        self.kinds[name], self.truth[name] = kind, x
+        self.units[name], self.truth[name] = unit, x
+
+        # A rule lasts until the next one, whatever comes between them.
+        while self.rule is None or rng.random() < 0.3:
+            self.rule = rng.choice(RULES)
+            self.add(f"rounding {self.rule}")
         if rng.random() < 0.1:
             self.add(f"{kind} {name} = ?")
             return name
 
-        rule, step = rng.choice(RULES), Decimal(rng.choice(["1", "1", "0.1", "0.01", "0.5", "5"]))
+        step = Decimal(rng.choice(["1", "1", "1", "0.1", "0.1", "0.01", "0.5", "5", "0.25", "20"]))
         slip = rng.choice([-2, -1, 1, 2, 60]) if rng.random() < self.misprints else 0
-        value = rounded(x, step, rule) + slip * step
-        given_step = "" if "1" in str(step) else f" step {step}{unit}"
-        self.add(f"rounding {rule}")
-        self.add(f"{kind} {name} = {value}{unit}{given_step}")
+        value = rounded(x, step, self.rule) + slip * step
+        if "1" in str(step) and rng.random() < 0.9:
+            self.add(f"{kind} {name} = {value}{unit}")
+        else:
+            # With a step, the figure may have more places than the step does, or fewer.
+            value = rng.choice([value, value.normalize(), value * Decimal("1.000")])
+            self.add(f"{kind} {name} = {value:f}{unit} step {step}{unit}")
         return name
 
-    def add_size(self):
-        name, size = f"n{len(self.lines)}", self.rng.choice([1, 2, 3, 8, 50, 997, 10**20 + 1])
-        self.add(f"size {name} = {size}")
-        return self.rng.choice([name, str(size)]), Fraction(size)
+    # An operand is its text and its true value.
+    def size(self, least):
+        size = self.rng.choice([least, 1, 2, 3, 8, 50, 997, 10**20 + 1])
+        if size not in self.sizes or self.rng.random() < 0.5:
+            self.sizes[size] = f"n{len(self.lines)}"
+            self.add(f"size {self.sizes[size]} = {size}")
+        return self.rng.choice([self.sizes[size], str(size)]), Fraction(size)
 
-    def rates(self, count):
-        names = [name for name, kind in self.kinds.items() if kind in ("percent", "change")]
-        return [self.rng.choice(names) for _ in range(count)]
+    def operand(self, unit):
+        names = [name for name in self.units if self.units[name] == unit]
+        if names and self.rng.random() < 0.85:
+            name = self.rng.choice(names)
+            return name, self.truth[name]
+        if unit == "" and self.rng.random() < 0.5:
+            return self.size(0)
+        x = Fraction(self.rng.randint(-50, 500), self.rng.choice([1, 8, 10, 10000]))
+        return decimal_text(x) + unit, x
 
-    def add_sum(self):
-        a, b, c = self.rates(3)
-        d = self.add_figure("%", self.truth[a] + self.truth[b] - self.truth[c])
-        self.add(f"{d} = {a} + {b} - {c}")
+    def result(self, unit, x):
+        """Returns the text for a value that a relationship works out."""
+        if decimal_text(x) and self.rng.random() < 0.15:
+            return decimal_text(x) + unit
+        return self.add_figure(unit, x)
 
-    def add_whole(self):
-        shares = self.rates(2)
-        shares.append(self.add_figure("%", 100 - sum(self.truth[name] for name in shares)))
-        self.add(" + ".join(shares) + " = 100%")
+    def sum(self, unit):
+        sides, difference = [], 0
+        for side in [1, -1]:
+            terms = [(self.rng.choice("+-") if at else "+", *self.operand(unit)) for at in range(2)]
+            terms = terms[: self.rng.randint(1, 2)]
+            sides.append(" ".join(f"{sign} {text}" for sign, text, _ in terms).removeprefix("+ "))
+            difference += side * sum(x if sign == "+" else -x for sign, _, x in terms)
+        return f"{sides[0]} = {self.result(unit, difference)} + {sides[1]}"
 
-    def add_average(self):
-        groups = [(rate, *self.add_size()) for rate in self.rates(self.rng.randint(1, 3))]
-        terms = [(rate, size / sum(group[2] for group in groups)) for rate, _, size in groups]
-        overall = self.add_figure("%", sum(self.truth[rate] * share for rate, share in terms))
-        listed = ", ".join(f"{rate} by {size}" for rate, size, _ in groups)
-        self.add(f"{overall} = average({listed})")
+    def whole(self, _):
+        shares = [self.operand("%") for _ in range(2)]
+        rest = self.add_figure("%", 100 - sum(x for _, x in shares))
+        return " + ".join([text for text, _ in shares] + [rest]) + " = 100%"
 
-    def add_portion(self):
-        [rate], (written, size) = self.rates(1), self.add_size()
-        part = self.add_figure("", self.truth[rate] * size / 100)
-        self.add(f"{part} = {rate} of {written}")
+    def average(self, unit):
+        groups = [(*self.operand(unit), *self.size(int(at == 0))) for at in range(self.rng.randint(1, 3))]
+        overall = sum(rate * size for _, rate, _, size in groups) / sum(group[3] for group in groups)
+        listed = ", ".join(f"{rate} by {size}" for rate, _, size, _ in groups)
+        return f"{self.result(unit, overall)} = average({listed})"
+
+    def portion(self, _):
+        (rate_text, rate), (size_text, size) = self.operand("%"), self.size(0)
+        return f"{self.result('', rate * size / 100)} = {rate_text} of {size_text}"
+
+
+def agree_by_both(kinds, statements):
+    answer = agree(kinds, statements)
+    if len(kinds) <= 6:
+        assert answer == agree_by_elimination(kinds, statements), "the model's solvers differ"
+    return answer
 
 
 def check_conflict(study, report):
     lines, named_kinds = read_conflict(study, report)
     conflict = [study.statements[line] for line in lines]
     for at in range(len(conflict)):
-        assert agree(study.kinds, conflict[:at] + conflict[at + 1 :]), "it isn't minimal"
+        assert agree_by_both(study.kinds, conflict[:at] + conflict[at + 1 :]), "it isn't minimal"
 
     # The conflict has to stand with only those limits that the report names.
-    assert not agree(named_kinds, conflict), "it isn't a conflict"
+    assert not agree_by_both(named_kinds, conflict), "it isn't a conflict"
 
 
-exit_codes = Counter()
-for seed in range(int(os.environ.get("STUDIES", 1000))):
-    draft = Draft(random.Random(seed), misprints=[0, 0.3, 0.6][seed % 3])
+count, exit_codes = int(os.environ.get("STUDIES", 1000)), {"small": Counter(), "larger": Counter()}
+for seed in range(count + count // 2):
+    rng, group = random.Random(seed), "small" if seed < count else "larger"
+    relationship_count = rng.randint(1, 3) if group == "small" else rng.randint(4, 40)
+    draft = Draft(rng, relationship_count, misprints=min(0.6, seed % 3 * 0.9 / relationship_count))
     study = Study("\n".join(draft.lines))
     result = run(study.source)
-    exit_codes[result.returncode] += 1
+    exit_codes[group][result.returncode] += 1
     try:
         assert result.returncode == 0 or draft.misprints > 0, "an honest study was accused"
         {0: check_values, 1: check_conflict}[result.returncode](study, result.stdout)
@@ -140,5 +184,6 @@ for seed in range(int(os.environ.get("STUDIES", 1000))):
         print(f"seed {seed}:\n{study.source}\n\n{result.stdout}{result.stderr}")
         raise
 
-print(f"{exit_codes[0]} consistent, {exit_codes[1]} in conflict")
-assert min(exit_codes[0], exit_codes[1]) > sum(exit_codes.values()) / 4
+for group, codes in exit_codes.items():
+    print(f"{group} studies: {codes[0]} consistent, {codes[1]} in conflict")
+    assert min(codes[0], codes[1]) > codes.total() / 4

@@ -1,5 +1,6 @@
 """Reads a study and the program's report on it, and checks every line of that report. It shares
-nothing with the program: it uses Python's fractions and its decimal rounding."""
+nothing with the program: it uses Python's fractions and its decimal rounding, and a solver of
+its own."""
 import os
 import re
 import subprocess
@@ -17,9 +18,10 @@ End = namedtuple("End", "at is_open")
 
 
 def rounded(x, step, rule):
-    steps = Fraction(x) / Fraction(step)
+    # Dividing in decimals could land on a boundary, so this moves to a quarter on the same side.
+    quarters, rest = divmod(4 * Fraction(x) / Fraction(step), 1)
     mode = "ROUND_" + rule.upper().replace("-", "_")
-    return (Decimal(steps.numerator) / steps.denominator).quantize(1, mode) * step
+    return (Decimal(quarters | 1 if rest else quarters) / 4).quantize(1, mode) * step
 
 
 def range_of(figure):
@@ -97,6 +99,60 @@ class Study:
             else sum(weight * (values[name] if name else 1) for name, weight in it.items()) == 0
             for it in self.statements.values()
         )
+
+
+def agree(kinds, statements):
+    """Says whether the statements can all be true, by a textbook simplex method with Bland's rule.
+    A value is a pair (a, b), which stands for a plus b times an amount that's as small as need be."""
+    low, high, rows = {}, {}, {}
+
+    def narrow(name, ends):
+        for side, sign, tighter, end in zip([low, high], [1, -1], [max, min], ends):
+            if end:
+                at = (end.at, sign * end.is_open)
+                side[name] = tighter(side.get(name, at), at)
+
+    def shifted(value, weight, by):
+        return value[0] + weight * by[0], value[1] + weight * by[1]
+
+    for name, kind in kinds.items():
+        narrow(name, limits_of(kind))
+    for at, it in enumerate(statements):
+        if isinstance(it, Figure):
+            narrow(it.name, range_of(it))
+        else:
+            rows[f"#{at}"] = {name: weight for name, weight in it.items() if name and weight}
+            narrow(f"#{at}", [End(-it.get(None, 0), False)] * 2)
+    if any(low[name] > high[name] for name in low.keys() & high.keys()):
+        return False
+
+    values = {name: low.get(name) or high.get(name) or (0, 0) for name in kinds}
+    for basic, row in rows.items():
+        values[basic] = tuple(sum(w * values[name][part] for name, w in row.items()) for part in [0, 1])
+
+    while True:
+        for basic in sorted(rows):
+            target = max(low.get(basic, values[basic]), min(high.get(basic, values[basic]), values[basic]))
+            if target != values[basic]:
+                break
+        else:
+            return True
+
+        row, is_rising = rows.pop(basic), target > values[basic]
+        movable = (n for n in sorted(row) if values[n] != (high if (row[n] > 0) == is_rising else low).get(n))
+        if (entering := next(movable, None)) is None:
+            return False
+
+        scale, gap = row.pop(entering), shifted(target, -1, values[basic])
+        solved = {basic: 1 / scale, **{name: -weight / scale for name, weight in row.items()}}
+        values[basic], values[entering] = target, shifted(values[entering], 1 / scale, gap)
+        for other, weights in rows.items():
+            if factor := weights.pop(entering, 0):
+                values[other] = shifted(values[other], factor / scale, gap)
+                for name, weight in solved.items():
+                    if total := weights.pop(name, 0) + factor * weight:
+                        weights[name] = total
+        rows[entering] = solved
 
 
 def run(source):
