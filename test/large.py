@@ -1,17 +1,19 @@
 #!/usr/bin/env python3
-"""Runs studies far larger than a paper's through the built program, as printed and misprinted."""
+"""Runs studies far larger than a paper's through the built program, as printed and misprinted, and
+checks each report by reference.py."""
 import os
 import random
-import subprocess
 import time
 from fractions import Fraction
+
+from reference import Figure, Study, agree, check_values, read_conflict, run
 
 rng = random.Random(1)
 
 
-def percent(name, x):
-    hundredths = int(x * 100 + Fraction(1, 2))
-    return f"percent {name} = {hundredths // 100}.{hundredths % 100:02}%"
+def percent(name, x, places=2):
+    whole, rest = divmod(int(x * 10**places + Fraction(1, 2)), 10**places)
+    return f"percent {name} = {whole}.{rest:0{places}}%" if places else f"percent {name} = {whole}%"
 
 
 def long_sum(count, slip):
@@ -53,19 +55,76 @@ def chain(count, slip):
     return lines + [f"t{count} = {10 * count + count // 4 + slip * count}"]
 
 
+def survey(answer_count, breakdowns, places, slip):
+    """The same people are broken down in several ways, so each overall rate is several averages."""
+    answers = range(answer_count)
+    people = rng.choices(answers, [rng.randint(3, 9) for _ in answers], k=5000)
+
+    def shares(prefix, members, moved):
+        rates = [Fraction(100 * members.count(a), len(members)) for a in answers]
+        rates[0], rates[1] = rates[0] + moved, rates[1] - moved
+        names = [f"{prefix}_{a}" for a in answers]
+        return [percent(*it, places) for it in zip(names, rates)] + [" + ".join(names) + " = 100%"]
+
+    lines = shares("all", people, 0)
+    for b, group_count in enumerate(breakdowns):
+        groups = range(group_count)
+        group_of = rng.choices(groups, [rng.randint(2, 9) for _ in groups], k=len(people))
+        for g in groups:
+            members = [answer for answer, group in zip(people, group_of) if group == g]
+            lines.append(f"size n{b}_{g} = {len(members)}")
+
+            # Each row still adds up, so only the averages can show the slip.
+            lines += shares(f"r{b}_{g}", members, slip * (b == len(breakdowns) - 1))
+        for a in answers:
+            listed = ", ".join(f"r{b}_{g}_{a} by n{b}_{g}" for g in groups)
+            lines.append(f"all_{a} = average({listed})")
+    return lines
+
+
+def with_only(study, lines):
+    """Drops the other statements, in the way that the README says."""
+    texts = []
+    for line, text in study.texts.items():
+        if line in lines or line not in study.statements:
+            texts.append(text)
+        elif isinstance(study.statements[line], Figure):
+            texts.append(text.partition("=")[0] + "= ?")
+    return Study("\n".join(texts))
+
+
+def check_conflict(study, report):
+    lines, named_kinds = read_conflict(study, report)
+    assert not agree(named_kinds, [study.statements[line] for line in lines]), "it isn't a conflict"
+
+    # The model's solver is too slow to run for each line. So the program is asked for values that
+    # fit the other lines, and the model checks those. slow/large.sh tries every line of the longest
+    # conflicts too.
+    tried = lines
+    if len(lines) > 100 and "EVERY_LINE" not in os.environ:
+        tried = lines[:3] + random.Random(2).sample(lines[3:-3], 30) + lines[-3:]
+    for dropped in tried:
+        rest = with_only(study, set(lines) - {dropped})
+        check_values(rest, run(rest.source).stdout)
+
+
 scale = int(os.environ.get("SCALE", 1))
 studies = {
     "a long sum": lambda slip: long_sum(1000 * scale, 10 * slip * scale),
     "a wide table": lambda slip: table("t", 40 * scale, 25 * scale, Fraction(slip, 50)),
     "many tables": lambda slip: many_tables(400 * scale, slip),
     "a long chain": lambda slip: chain(300 * scale, slip),
+    "a survey by sex, age and region": lambda slip: survey(5, [2, 6, 12], 0, 2 * slip),
+    "a survey with 12 breakdowns": lambda slip: survey(
+        10 * scale, [2, 6, 12, 5, 4, 3, 8, 7, 9, 4, 3, 10], 1, Fraction(slip, 5)
+    ),
 }
 for name, make in studies.items():
     for slip in [0, 1]:
-        lines = ["rounding half-up"] + make(slip)
+        study = Study("\n".join(["rounding half-up"] + make(slip)))
         start = time.monotonic()
-        run = subprocess.run(
-            [os.environ["PROGRAM"]], input="\n".join(lines), capture_output=True, text=True, timeout=120
-        )
-        print(f"{name}, {len(lines)} lines, {time.monotonic() - start:.2f} s: {run.stdout[:32]}", flush=True)
-        assert run.returncode == slip, run.stderr
+        result = run(study.source)
+        seconds = time.monotonic() - start
+        print(f"{name}, {len(study.texts)} lines, {seconds:.2f} s: {result.stdout[:32]}", flush=True)
+        assert result.returncode == slip, result.stderr
+        [check_values, check_conflict][slip](study, result.stdout)

@@ -126,6 +126,7 @@ def agree(kinds, statements):
     if any(low[name] > high[name] for name in low.keys() & high.keys()):
         return False
 
+    bounded = low.keys() | high.keys()
     values = {name: low.get(name) or high.get(name) or (0, 0) for name in kinds}
     for basic, row in rows.items():
         values[basic] = tuple(sum(w * values[name][part] for name, w in row.items()) for part in [0, 1])
@@ -139,9 +140,11 @@ def agree(kinds, statements):
             return True
 
         row, is_rising = rows.pop(basic), target > values[basic]
-        movable = (n for n in sorted(row) if values[n] != (high if (row[n] > 0) == is_rising else low).get(n))
-        if (entering := next(movable, None)) is None:
+        movable = [n for n in row if values[n] != (high if (row[n] > 0) == is_rising else low).get(n)]
+        if not movable:
             return False
+
+        entering = min(movable, key=lambda name: (name in bounded, name))
 
         scale, gap = row.pop(entering), shifted(target, -1, values[basic])
         solved = {basic: 1 / scale, **{name: -weight / scale for name, weight in row.items()}}
@@ -152,7 +155,10 @@ def agree(kinds, statements):
                 for name, weight in solved.items():
                     if total := weights.pop(name, 0) + factor * weight:
                         weights[name] = total
-        rows[entering] = solved
+
+        # A variable with no bounds is never out of them, so its row isn't needed.
+        if entering in bounded:
+            rows[entering] = solved
 
 
 def run(source):
