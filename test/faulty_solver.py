@@ -1,0 +1,94 @@
+#!/usr/bin/env python3
+"""Builds the program around a solver that makes mistakes, and checks that each mistake stops it
+with exit code 101 and no verdict."""
+import os
+import shutil
+import subprocess
+import tempfile
+from pathlib import Path
+
+# Stands in for src/simplex.stet, and spoils the real solver's answers as $FAULT says.
+FAULTY_SOLVER = """
+import big { Integer }
+import ./honest
+import ./refutation { Refutation }
+import ./study { Study, Values }
+
+pub type Proposal = fit(Values) | conflict(lines: Set<Int>, Refutation)
+pub type Solver { honest: honest.Solver, calls: Int = 0 }
+
+pub fn Solver.new(study: Study) -> Solver { Solver { honest: honest.Solver.new(study) } }
+
+pub fn Solver.propose(edit self, study: Study, lines: Set<Int>) -> Proposal {
+  @calls += 1
+  fault = if Env.get("FAULTY_CALL") is some(call) and call.to_int() == @calls {
+    Env.get("FAULT").map(name => "{name}") else ""
+  } else {
+    ""
+  }
+
+  zero = Integer.from_int(0)
+  if fault == "accuses" {
+    return :conflict(lines, :combination(List.filled(study.equations.size, Integer.from_int(1))))
+  }
+
+  if fault == "blames a range" { return :conflict(lines, :empty_range(0)) }
+  if fault == "acquits" {
+    numerators = List.filled(study.quantities.size, zero)
+    return :fit(Values { numerators, denominator: Integer.from_int(1) })
+  }
+
+  asked = if fault == "uses a dropped line" { study.lines() } else { copy lines }
+  match @honest.propose(study, asked) {
+    :fit(values) => {
+      var spoiled = copy values
+      if fault == "is one out" { spoiled.numerators[0] = values.numerators[0].sub_int(1) }
+      :fit(spoiled)
+    }
+    :conflict(used, refutation) => {
+      var spoiled = copy used
+      if fault == "leaves out a line" { _ = spoiled.swap_remove(2) }
+      :conflict(spoiled, refutation)
+    }
+  }
+}
+"""
+
+SHARES = "rounding half-up\npercent a = 60%\npercent b = {}%\na + b = 100%\n"
+TRUE, FALSE = SHARES.format(41), SHARES.format(60)
+BAD_VALUES, BAD_REFUTATION = "the solver's values don't fit", "the solver's refutation doesn't hold"
+
+# The first call is about the whole study. The next three each try its conflict without one line.
+CASES = [
+    (TRUE, "is one out", 1, BAD_VALUES),
+    (TRUE, "accuses", 1, BAD_REFUTATION),
+    (TRUE, "blames a range", 1, BAD_REFUTATION),
+    (FALSE, "acquits", 1, BAD_VALUES),
+    (FALSE, "leaves out a line", 1, BAD_REFUTATION),
+    (FALSE, "acquits", 2, BAD_VALUES),
+    (FALSE, "accuses", 3, BAD_REFUTATION),
+    (FALSE, "uses a dropped line", 4, BAD_REFUTATION),
+]
+
+
+def run(program, study, fault, call):
+    variables = {**os.environ, "FAULT": fault, "FAULTY_CALL": str(call)}
+    return subprocess.run([program], input=study, env=variables, capture_output=True, text=True, timeout=60)
+
+
+with tempfile.TemporaryDirectory() as name:
+    folder = Path(name)
+    for source in (Path(__file__).resolve().parent.parent / "src").glob("*.stet"):
+        shutil.copy(source, folder)
+    (folder / "simplex.stet").rename(folder / "honest.stet")
+    (folder / "simplex.stet").write_text(FAULTY_SOLVER)
+    subprocess.run(["stet", "build", "main.stet", "--dev", "-o", "faulty"], cwd=folder, check=True)
+
+    for study, fault, call, message in CASES:
+        # With no fault, it's the real program.
+        real, spared = run(os.environ["PROGRAM"], study, "", 0), run(folder / "faulty", study, fault, 0)
+        assert (spared.returncode, spared.stdout) == (real.returncode, real.stdout), spared
+        assert real.returncode == (0 if study == TRUE else 1), real
+
+        result = run(folder / "faulty", study, fault, call)
+        assert (result.returncode, result.stdout) == (101, "") and message in result.stderr, (fault, result)
