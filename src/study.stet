@@ -65,8 +65,18 @@ pub spec fn Study.agrees(self, lines: Set<Int>) -> Bool {
   any point: Point { @is_fit_by(lines, point) }
 }
 
-// Returns the lines of all the statements.
+pub spec fn Quantity.is_printed_on(self, line: Int) -> Bool {
+  @figure is some(figure) and figure.line == line
+}
+
+pub spec fn Study.has_statement_on(self, line: Int) -> Bool {
+  (any quantity in @quantities { quantity.is_printed_on(line) })
+    or any equation in @equations { equation.line == line }
+}
+
+// Returns the lines of all the statements, and no others.
 pub fn Study.lines(self) -> Set<Int> {
+  claim every line: Int { result.has(line) == @has_statement_on(line) }
   claim every quantity in @quantities {
     if quantity.figure is some(figure) { result.has(figure.line) }
   }

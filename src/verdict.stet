@@ -19,6 +19,7 @@ pub fn judge(study: Study) -> Verdict {
   // A conflict is made of the study's statements, no values fit it, and it needs all of them.
   claim if result is :conflict(lines) {
     study.lines().has_all(lines)
+      and (every line in lines { study.has_statement_on(line) })
       and not study.agrees(lines)
       and every dropped in lines { agrees_without(study, lines, dropped) }
   }
