@@ -1,8 +1,6 @@
 // Ranges of exact numbers. Each end is a whole number, and may be open, closed or absent.
 import big { Integer }
-
-// Any fraction at all, however long. It's a number only if its denominator is positive.
-pub spec data Ratio { numerator: Int, denominator: Int }
+import ./ratio { Ratio }
 
 // An open end leaves out the number that it's at.
 pub data End { at: Integer, is_open: Bool = false }

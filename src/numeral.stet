@@ -2,12 +2,43 @@
 import big { Integer }
 import system
 import ./divisors { divide_exactly, gcd }
+import ./ratio { Ratio }
 
 // A decimal as it was written, so 45.20 is 4520 with 2 places.
 pub data Numeral { digits: Integer, places: Size }
 
+pub spec fn Numeral.value(self) -> Ratio {
+  Ratio { numerator: @digits.value(), denominator: big.power(10, @places) }
+}
+
+// What a reader takes a decimal for: its digits, over a ten for each one that's after the point.
+pub spec fn decimal_in(text: [u8]) -> Ratio? {
+  (whole, after_point) = text.cut('.')
+  fraction = after_point else []
+  if after_point is not none and fraction.size == 0 { return none }
+  if not every byte in fraction { '0' <= byte <= '9' } { return none }
+  Ratio { numerator: try parsed_int(whole + fraction), denominator: big.power(10, fraction.size) }
+}
+
+// The same for a decimal or a fraction, such as 100/3.
+pub spec fn number_in(text: [u8]) -> Ratio? {
+  (above, some(below)) = text.cut('/') else return decimal_in(text)
+  Ratio { numerator: try parsed_int(above), denominator: try parsed_int(below) }
+}
+
+// Whether a reader would take the text for exactly this number.
+pub spec fn spells(text: [u8], x: Ratio) -> Bool {
+  number_in(text) is some(read) and read.equals(x)
+}
+
 // Reads a decimal such as 12, -0.50 or .5.
 pub fn Numeral.parse(text: Str) -> Numeral? {
+  claim if result is some(numeral) {
+    decimal_in(text) == numeral.value()
+  } else {
+    decimal_in(text) is none
+  }
+
   (whole, after_point) = text.cut('.')
   fraction = after_point else ""
   if after_point == "" or not fraction.bytes.all(byte => byte.is_digit()) { return none }
@@ -23,23 +54,39 @@ pub fn Numeral.padded(self, places: Size) -> Integer {
 }
 
 pub fn Numeral.text(self) -> Text {
+  claim number_in(result) == @value()
+
   digits = @digits.magnitude.decimal().pad_start(@places + 1, '0')
   point = digits.size - @places
   sign = if @digits.negative { "-" } else { "" }
+  spec magnitude = @digits.magnitude.value()
+  prove value_of_digits(digits, 10) == magnitude by {
+    decimal_back(magnitude)
+    leading_zeros_add_nothing(@places + 1 - decimal(magnitude).char_count(), decimal(magnitude))
+  }
+
+  prove parsed_int(sign.bytes + digits.bytes) == @digits.value()
+  prove sign.bytes + digits.bytes[..point] + digits.bytes[point..] == sign.bytes + digits.bytes
+
   if @places == 0 { "{sign}{digits}" } else { "{sign}{digits[..point]}.{digits[point..]}" }
 }
 
-pub fn power_of_ten(exponent: Size) -> Integer { Integer.from_int(10).pow(exponent) }
+pub fn power_of_ten(exponent: Size) -> Integer {
+  claim result.value() == big.power(10, exponent)
+
+  Integer.from_int(10).pow(exponent)
+}
 
 // Writes the fraction as a decimal if that ends, and otherwise in lowest terms, as in 100/3.
 pub fn exact_text(numerator: Integer, denominator: Integer) -> Text {
   require denominator.sign() > 0
+  claim spells(result, Ratio { numerator: numerator.value(), denominator: denominator.value() })
 
   common = gcd(numerator, denominator)
   top = divide_exactly(numerator, common)
   bottom = divide_exactly(denominator, common)
   if places_needed(bottom) is some(places) {
-    rounded(top, bottom, places).text()
+    Numeral { digits: divide_exactly(top.mul(power_of_ten(places)), bottom), places }.text()
   } else {
     "{top}/{bottom}"
   }
@@ -63,4 +110,8 @@ fn places_needed(denominator: Integer) -> Size? {
 pub fn rounded(numerator: Integer, denominator: Integer, places: Size) -> Numeral {
   digits = numerator.mul(power_of_ten(places)).div_rounded(denominator, :half_even)
   Numeral { digits: digits else panic("the denominator is zero"), places }
+}
+
+proof fn leading_zeros_add_nothing(count: Int, digits: [u8]) {
+  claim value_of_digits(repeated_byte('0', count) + digits, 10) == value_of_digits(digits, 10)
 }

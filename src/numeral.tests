@@ -27,6 +27,14 @@ test "a fraction is a decimal only if that's exact" {
   expect fraction_text(-1000, 30) == "-100/3"
 }
 
+test "a long fraction is written in full" {
+  one = Integer.from_int(1)
+  tiny = power_of_ten(60)
+  expect exact_text(tiny.sub(one).neg(), tiny) == "-0.{"9".repeat(60)}"
+  expect exact_text(one, one.shl(100)).size == 102
+  expect exact_text(one, tiny.mul_int(3)) == "1/3{"0".repeat(60)}"
+}
+
 type Denominator = Int where 1 <= it <= 2000
 
 test "a fraction's text has exactly its value" (numerator: Int, denominator: Denominator) {

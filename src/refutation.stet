@@ -1,7 +1,8 @@
 // Evidence that statements conflict, and the check that it has to pass before anyone is accused.
 import big { Integer }
-import ./interval { End, Interval, Ratio }
+import ./interval { End, Interval }
 import ./study { Equation, Point, Study }
+import ./ratio { Ratio }
 
 pub type Refutation =
   // This quantity's figure is outside its limits.

@@ -1,6 +1,7 @@
 // What a rounded figure says about the value behind it.
 import big { Integer }
-import ./interval { End, Interval, Ratio }
+import ./interval { End, Interval }
+import ./ratio { Ratio }
 
 // A figure that was printed as a whole number of steps: 45.2 is 452 steps of 0.1. It keeps half of
 // its step, so that every rounding boundary is a whole number.

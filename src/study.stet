@@ -4,8 +4,9 @@
 // Everything is counted in *ticks*, a unit so small that each printed number and each rounding
 // boundary is a whole number of them. The unrounded values may be any fractions of a tick.
 import big { Integer }
-import ./interval { Interval, Ratio }
+import ./interval { Interval }
 import ./rounding { Printed }
+import ./ratio { Ratio }
 
 pub data Figure { line: Int, printed: Printed }
 
