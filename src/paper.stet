@@ -6,7 +6,9 @@ import ./numeral { Numeral, power_of_ten }
 import ./relationships { Group }
 import ./rounding { Printed }
 import ./study { Equation, Figure, Quantity, Study, Term }
-import ./syntax { Declaration, Entry, Line, Literal, Mistake, Operand, Relationship, Rounded, Unit }
+import ./syntax {
+  Addend, Declaration, Entry, Line, Literal, Mistake, Operand, Relationship, Rounded, Unit,
+}
 
 pub type Role = size(Integer) | figure(Declaration)
 pub data Label { line: Int, name: Text, role: Role }
@@ -59,9 +61,14 @@ fn most_places(entry: Entry) -> Size {
   match entry {
     :rounding(_) | :size(_, _) => 0
     :figure(declaration) =>
-      declaration.rounded.map(it => max(it.value.places, it.step.places)) else 0
+      declaration.rounded.map(it => max(it.value.places, step_of(it).places)) else 0
     :relationship(relationship) => operands(relationship).map(it => places_in(it)).max() else 0
   }
+}
+
+// The step is one in the last place, unless the file gives another.
+fn step_of(rounded: Rounded) -> Numeral {
+  rounded.step else Numeral { digits: Integer.from_int(1), places: rounded.value.places }
 }
 
 fn places_in(operand: Operand) -> Size {
@@ -70,7 +77,7 @@ fn places_in(operand: Operand) -> Size {
 
 fn operands(relationship: Relationship) -> List<Operand> {
   match relationship {
-    :sum(addends) => addends.map(addend => addend.operand)
+    :sum(left, right) => (left + right).map(addend => addend.operand)
     :average(overall, subgroups) => [overall] + subgroups.flat_map(it => [it.rate, it.size])
     :portion(part, rate, size) => [part, rate, size]
   }
@@ -122,7 +129,7 @@ fn Builder.printed(self, line: Int, rounded: Rounded) -> Printed {
     message: "state the rule above this figure, as in \"rounding half-up\"",
   }
 
-  step = @ticks(rounded.step)
+  step = @ticks(step_of(rounded))
   if step.sign() <= 0 {
     fail Mistake { line, message: "a step has to be above zero" }
   }
@@ -137,7 +144,7 @@ fn Builder.printed(self, line: Int, rounded: Rounded) -> Printed {
 
   fail Mistake {
     line,
-    message: "{rounded.value.text()} isn't a multiple of its step, {rounded.step.text()}",
+    message: "{rounded.value.text()} isn't a multiple of its step, {step_of(rounded).text()}",
   }
 }
 
@@ -158,17 +165,10 @@ fn Builder.relate(edit self, line: Int, relationship: Relationship) -> Equation 
   })
 
   match relationship {
-    :sum(addends) => {
-      unit = @unit_of(line, addends[0].operand)
-      var terms = List<Term>()
-      for addend in addends {
-        terms.push(Term {
-          weight: Integer.from_int(addend.sign),
-          quantity: @quantity(line, addend.operand, unit),
-        })
-      }
-
-      Equation { line, terms }
+    :sum(left, right) => {
+      unit = @unit_of(line, left[0].operand)
+      terms = @terms(line, left, unit, 1)
+      Equation { line, terms: terms + @terms(line, right, unit, -1) }
     }
     :average(overall, subgroups) => {
       unit = @unit_of(line, overall)
@@ -193,6 +193,19 @@ fn Builder.relate(edit self, line: Int, relationship: Relationship) -> Equation 
       @size(line, size),
     )
   }
+}
+
+// `side` is 1 for the left of the `=`, and -1 for the right.
+fn Builder.terms(edit self, line: Int, addends: [Addend], unit: Unit, side: Int) -> List<Term> {
+  var terms = List<Term>()
+  for addend in addends {
+    terms.push(Term {
+      weight: Integer.from_int(if addend.is_subtracted { -side } else { side }),
+      quantity: @quantity(line, addend.operand, unit),
+    })
+  }
+
+  terms
 }
 
 fn Builder.look_up(self, line: Int, name: Str) -> Size {

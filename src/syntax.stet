@@ -1,5 +1,4 @@
 // Splits a study's file into lines, and works out what each one says. Names aren't looked up here.
-import big
 import scan { Scanner }
 import ./numeral { Numeral }
 
@@ -31,18 +30,17 @@ pub fn Operand.text(self) -> Text {
   }
 }
 
-// The step is one in the last place, unless the file gives another.
-pub data Rounded { value: Numeral, step: Numeral }
+// It only has a step if the file gives one.
+pub data Rounded { value: Numeral, step: Numeral? }
 
 // A figure that wasn't printed has no value.
 pub data Declaration { kind: Kind, name: Text, rounded: Rounded? }
 
-pub data Addend { sign: Int, operand: Operand }
+pub data Addend { is_subtracted: Bool, operand: Operand }
 pub data Subgroup { rate: Operand, size: Operand }
 
 pub type Relationship =
-  // These add up to zero, so those from the right of the `=` have their signs changed.
-  | sum(List<Addend>)
+  | sum(left: List<Addend>, right: List<Addend>)
   | average(overall: Operand, List<Subgroup>)
   | portion(part: Operand, rate: Operand, size: Operand)
 
@@ -100,10 +98,10 @@ fn parse_declaration(edit scanner: Scanner, keyword: Str) -> Entry {
   name = parse_name_and_equals(edit scanner)
   if scanner.eat_token("?") { return :figure(Declaration { kind, name, rounded: none }) }
   value = parse_amount(edit scanner, kind.unit)
-  step = if scanner.eat_keyword("step", name_bytes) {
+  step: Numeral? = if scanner.eat_keyword("step", name_bytes) {
     parse_amount(edit scanner, kind.unit)
   } else {
-    Numeral { digits: big.Integer.from_int(1), places: value.places }
+    none
   }
 
   :figure(Declaration { kind, name, rounded: Rounded { value, step } })
@@ -139,20 +137,15 @@ fn parse_relationship(edit scanner: Scanner) -> Relationship {
     }
   }
 
-  :sum(left + right.map(addend => Addend { ..addend, sign: -addend.sign }))
+  :sum(left, right)
 }
 
 fn parse_side(edit scanner: Scanner) -> List<Addend> {
-  var addends = List<Addend>(), sign = 1
+  var addends = List<Addend>(), is_subtracted = false
   loop {
-    addends.push(Addend { sign, operand: parse_operand(edit scanner) })
-    sign = if scanner.eat_token("+") {
-      1
-    } else if scanner.eat_token("-") {
-      -1
-    } else {
-      return addends
-    }
+    addends.push(Addend { is_subtracted, operand: parse_operand(edit scanner) })
+    is_subtracted = scanner.eat_token("-")
+    if not is_subtracted and not scanner.eat_token("+") { return addends }
   }
 }
 

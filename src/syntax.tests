@@ -1,3 +1,5 @@
+import big { Integer }
+
 fn entry_of(text: Str) -> Entry { parse(text)[0].entry }
 
 fn decimal(text: Str) -> Numeral { Numeral.parse(text) else panic("{text} isn't a number") }
@@ -15,20 +17,21 @@ test "lines keep their numbers, and lose their comments" {
   ]
 }
 
-test "a figure's step is its last place, unless it's given" {
+test "a figure keeps its places, and its step if it has one" {
   expect entry_of("percent a = 45.20%")
       is :figure(Declaration { kind: :percent, rounded: some(r), .. })
-    and r == Rounded { value: decimal("45.20"), step: decimal("0.01") }
+    and r == Rounded { value: decimal("45.20"), step: none }
   expect entry_of("total a=12000 step 1000") is :figure(Declaration { rounded: some(r), .. })
     and r == Rounded { value: decimal("12000"), step: decimal("1000") }
   expect entry_of("change a = ?")
     == :figure(Declaration { kind: :change, name: "a", rounded: none })
 }
 
-test "a sum moves its right side to the left" {
-  expect entry_of("a - b = c-1 + -2") is :relationship(:sum(addends))
-    and addends.map(addend => addend.sign) == [1, -1, -1, 1, -1]
-    and addends[4].operand == :literal(Literal { numeral: decimal("-2"), unit: :plain })
+test "a sum keeps its two sides" {
+  expect entry_of("a - b = c-1 + -2") is :relationship(:sum(left, right))
+    and left.map(addend => addend.is_subtracted) == [false, true]
+    and right.map(addend => addend.is_subtracted) == [false, true, false]
+    and right[2].operand == :literal(Literal { numeral: decimal("-2"), unit: :plain })
 }
 
 test "an average and a portion have their parts in order" {
@@ -42,7 +45,7 @@ test "an average and a portion have their parts in order" {
 
 test "no word is reserved" {
   expect entry_of("total total = 5") is :figure(_)
-  expect entry_of("total = average + size - rounding") is :relationship(:sum(_))
+  expect entry_of("total = average + size - rounding") is :relationship(:sum(_, _))
 }
 
 test "a mistake says what was expected" {
@@ -61,4 +64,97 @@ test "a mistake says what was expected" {
 
 test "a mistake has its line's number" {
   expect parse("a = b\n\na =") fails Mistake { line: 3, .. }
+}
+
+// Lines that tests can generate, with names that look like the language's own words.
+type Word = a | b2 | x_y | size | rounding | percent | step | of | average | up
+type Places = Int where 0 <= it <= 25
+data Number { digits: Int, places: Places }
+type SampleOperand = word(Word) | number(Number, Unit)
+data SampleSide { first: SampleOperand, rest: List<(Bool, SampleOperand)> }
+
+type SampleEntry =
+  | rounding(Round)
+  | size(Word, Number)
+  | figure(Kind, Word, value: Number?, step: Number?)
+  | sum(SampleSide, SampleSide)
+  | average(SampleOperand, (SampleOperand, SampleOperand), List<(SampleOperand, SampleOperand)>)
+  | portion(SampleOperand, SampleOperand, SampleOperand)
+
+fn Number.numeral(self) -> Numeral {
+  Numeral { digits: Integer.from_int(@digits), places: @places }
+}
+
+fn SampleOperand.operand(self) -> Operand {
+  match self {
+    :word(word) => :name(word.name)
+    :number(number, unit) => :literal(Literal { numeral: number.numeral(), unit })
+  }
+}
+
+fn SampleSide.addends(self) -> List<Addend> {
+  [Addend { is_subtracted: false, operand: @first.operand() }]
+    + @rest.map(((is_subtracted, it)) => Addend { is_subtracted, operand: it.operand() })
+}
+
+fn SampleEntry.entry(self) -> Entry {
+  match self {
+    :rounding(rule) => :rounding(rule)
+    :size(word, number) => :size(word.name, number.numeral())
+    :figure(kind, word, value, step) => {
+      rounded = value.map(it => Rounded { value: it.numeral(), step: step.map(n => n.numeral()) })
+      :figure(Declaration { kind, name: word.name, rounded })
+    }
+    :sum(left, right) => :relationship(:sum(left.addends(), right.addends()))
+    :average(overall, first, rest) => {
+      subgroups =
+        ([first] + rest).map(it => Subgroup { rate: it.0.operand(), size: it.1.operand() })
+      :relationship(:average(overall.operand(), subgroups))
+    }
+    :portion(part, rate, size) =>
+      :relationship(:portion(part.operand(), rate.operand(), size.operand()))
+  }
+}
+
+// Writes a line as README.md describes it, with `gap` around its symbols.
+fn written(entry: Entry, gap: Str) -> Text {
+  equals = "{gap}={gap}"
+  match entry {
+    :rounding(rule) => "rounding {rule.name.replace("_", "-")}"
+    :size(name, size) => "size {name}{equals}{size.text()}"
+    :figure(Declaration { kind, name, rounded }) => {
+      unit = if kind is :percent | :change { "%" } else { "" }
+      value = rounded.map(it => it.value.text() + unit) else "?"
+      step = rounded?.step.map(it => " step {it.text()}{unit}") else ""
+      "{kind.name} {name}{equals}{value}{step}"
+    }
+    :relationship(:sum(left, right)) => written_side(left, gap) + equals + written_side(right, gap)
+    :relationship(:average(overall, subgroups)) => {
+      listed = subgroups.map(it => "{it.rate.text()} by {it.size.text()}").join("{gap},{gap}")
+      "{overall.text()}{equals}average{gap}({gap}{listed}{gap})"
+    }
+    :relationship(:portion(part, rate, size)) =>
+      "{part.text()}{equals}{rate.text()} of {size.text()}"
+  }
+}
+
+fn written_side(addends: [Addend], gap: Str) -> Text {
+  var text = addends[0].operand.text()
+  for addend in addends[1..] {
+    text.add("{gap}{if addend.is_subtracted { "-" } else { "+" }}{gap}{addend.operand.text()}")
+  }
+
+  text
+}
+
+test "any line reads back as it was written" (samples: List<SampleEntry>) {
+  gap = each("", " ", " \t")
+  var source = "", lines = List<Line>()
+  for at, sample in samples {
+    text = written(sample.entry(), gap)
+    source.add("{gap}{text}{gap}# a = b\n\n")
+    lines.push(Line { number: 2 * at + 1, text, entry: sample.entry() })
+  }
+
+  expect parse(source) == lines
 }
