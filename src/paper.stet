@@ -1,22 +1,17 @@
 // Turns the lines of a file into a study, and keeps the names and words that a report needs.
 import big { Integer }
-import ./divisors { divide_exactly }
-import ./interval { End, Interval }
-import ./numeral { Numeral, power_of_ten }
+import ./numeral { Numeral }
 import ./relationships { Group }
-import ./rounding { Printed }
-import ./study { Equation, Figure, Quantity, Study, Term }
-import ./syntax {
-  Addend, Declaration, Entry, Line, Literal, Mistake, Operand, Relationship, Rounded, Unit,
-}
+import ./study { Equation, Quantity, Study, Term }
+import ./syntax { Addend, Declaration, Entry, Line, Literal, Mistake, Operand, Relationship, Unit }
+import ./ticks { Ticks }
 
 pub type Role = size(Integer) | figure(Declaration)
 pub data Label { line: Int, name: Text, role: Role }
 
 pub data Paper {
   study: Study,
-  // A tick is one in this decimal place.
-  tick_places: Size,
+  ticks: Ticks,
   // The study's first quantities, in order. The rest are the numbers written in relationships.
   labels: List<Label>,
   // Each line's text.
@@ -36,7 +31,7 @@ pub fn read(source: Str) -> Paper {
 
   // Half of a step needs one more place than the step does.
   var builder = Builder {
-    tick_places: (lines.map(line => most_places(line.entry)).max() else 0) + 1,
+    ticks: Ticks { places: (lines.map(line => most_places(line.entry)).max() else 0) + 1 },
   }
 
   // Names come first, so that a relationship may be above them.
@@ -50,7 +45,7 @@ pub fn read(source: Str) -> Paper {
 
   Paper {
     study: Study { quantities: builder.quantities, equations },
-    tick_places: builder.tick_places,
+    ticks: builder.ticks,
     labels: builder.labels,
     texts: Map.of(lines, line => (line.number, line.text)),
     mentions: builder.mentions,
@@ -61,14 +56,9 @@ fn most_places(entry: Entry) -> Size {
   match entry {
     :rounding(_) | :size(_, _) => 0
     :figure(declaration) =>
-      declaration.rounded.map(it => max(it.value.places, step_of(it).places)) else 0
+      declaration.rounded.map(it => max(it.value.places, it.step?.places else 0)) else 0
     :relationship(relationship) => operands(relationship).map(it => places_in(it)).max() else 0
   }
-}
-
-// The step is one in the last place, unless the file gives another.
-fn step_of(rounded: Rounded) -> Numeral {
-  rounded.step else Numeral { digits: Integer.from_int(1), places: rounded.value.places }
 }
 
 fn places_in(operand: Operand) -> Size {
@@ -84,7 +74,7 @@ fn operands(relationship: Relationship) -> List<Operand> {
 }
 
 type Builder {
-  tick_places: Size,
+  ticks: Ticks,
   rule: Round? = none,
   quantities: List<Quantity> = [],
   labels: List<Label> = [],
@@ -92,59 +82,19 @@ type Builder {
   mentions: Map<Int, List<Size>> = Map(),
 }
 
-fn Builder.ticks(self, numeral: Numeral) -> Integer { numeral.padded(@tick_places) }
-
-fn Builder.exactly(self, numeral: Numeral) -> Quantity {
-  end = End { at: @ticks(numeral) }
-  Quantity { limits: Interval { low: end, high: end } }
-}
-
 fn Builder.declare(edit self, line: Line) {
   match line.entry {
     :rounding(rule) => @rule = rule
     :size(name, numeral) => {
       role = Role.size(as_size(line.number, numeral))
-      @add_named(Label { line: line.number, name, role }, @exactly(numeral))
+      @add_named(Label { line: line.number, name, role }, @ticks.exactly(numeral))
     }
     :figure(declaration) => {
-      Declaration { kind, name, rounded } = declaration
-      limits = Interval { low: @limit(kind.low), high: @limit(kind.high) }
-      figure = rounded.map(it => Figure { line: line.number, printed: @printed(line.number, it) })
-      @add_named(
-        Label { line: line.number, name, role: :figure(declaration) },
-        Quantity { limits, figure },
-      )
+      quantity = @ticks.figure(line.number, declaration, @rule)
+      label = Label { line: line.number, name: declaration.name, role: :figure(declaration) }
+      @add_named(label, quantity)
     }
     :relationship(_) => {}
-  }
-}
-
-fn Builder.limit(self, limit: Int?) -> End? {
-  End { at: power_of_ten(@tick_places).mul_int(try limit) }
-}
-
-fn Builder.printed(self, line: Int, rounded: Rounded) -> Printed {
-  rule = @rule else fail Mistake {
-    line,
-    message: "state the rule above this figure, as in \"rounding half-up\"",
-  }
-
-  step = @ticks(step_of(rounded))
-  if step.sign() <= 0 {
-    fail Mistake { line, message: "a step has to be above zero" }
-  }
-
-  if @ticks(rounded.value).div_rem_floor(step) is some(steps) and steps.remainder.is_zero() {
-    return Printed {
-      steps: steps.quotient,
-      half_step: divide_exactly(step, Integer.from_int(2)),
-      rule,
-    }
-  }
-
-  fail Mistake {
-    line,
-    message: "{rounded.value.text()} isn't a multiple of its step, {step_of(rounded).text()}",
   }
 }
 
@@ -232,7 +182,7 @@ fn Builder.quantity(edit self, line: Int, operand: Operand, unit: Unit) -> Size 
   match operand {
     :name(name) => @look_up(line, name)
     :literal(literal) => {
-      @quantities.push(@exactly(literal.numeral))
+      @quantities.push(@ticks.exactly(literal.numeral))
       @quantities.size - 1
     }
   }

@@ -15,7 +15,7 @@ pub fn describe(paper: Paper, verdict: Verdict) -> Text {
 }
 
 fn describe_values(paper: Paper, values: Values) -> Text {
-  denominator = values.denominator.mul(power_of_ten(paper.tick_places))
+  denominator = values.denominator.mul(power_of_ten(paper.ticks.places))
   var rows: List<List<Text>> = [["figure", "printed", "could be"]]
   for at, label in paper.labels {
     :figure(declaration) = label.role else continue
@@ -24,7 +24,7 @@ fn describe_values(paper: Paper, values: Values) -> Text {
     exact = exact_text(values.numerators[at], denominator)
     var shown = "{exact}{suffix}"
     if exact.has('/') {
-      nearby = numeral.rounded(values.numerators[at], denominator, paper.tick_places + 3)
+      nearby = numeral.rounded(values.numerators[at], denominator, paper.ticks.places + 3)
       shown.add(" (about {nearby.text()}{suffix})")
     }
 
@@ -88,7 +88,7 @@ fn describe_range(paper: Paper, label: Label, range: Interval) -> Text {
 }
 
 fn describe_end(paper: Paper, label: Label, end: End) -> Text {
-  "{exact_text(end.at, power_of_ten(paper.tick_places))}{label.unit().suffix}"
+  "{exact_text(end.at, power_of_ten(paper.ticks.places))}{label.unit().suffix}"
 }
 
 fn comparison(end: End) -> Str {

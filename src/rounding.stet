@@ -91,3 +91,16 @@ proof fn reach_follows_rule(
   claim big.is_rounded_quotient(steps, x, 2 * half, rule)
     == (below.covers(steps * 2 * half - x, half) and above.covers(x - steps * 2 * half, half))
 }
+
+pub proof fn equals_round_alike(a: Ratio, b: Ratio, steps: Int, rule: Round) {
+  require a.equals(b)
+  claim big.is_rounded_quotient(steps, a.numerator, a.denominator, rule)
+    == big.is_rounded_quotient(steps, b.numerator, b.denominator, rule)
+
+  ratio.equals_compare_alike(a, b, 0)
+  ratio.equals_compare_alike(a, b, steps - 1)
+  ratio.equals_compare_alike(a, b, steps)
+  ratio.equals_compare_alike(a, b, steps + 1)
+  ratio.equals_compare_alike(a.times(Ratio.whole(2)), b.times(Ratio.whole(2)), 2 * steps - 1)
+  ratio.equals_compare_alike(a.times(Ratio.whole(2)), b.times(Ratio.whole(2)), 2 * steps + 1)
+}

@@ -1,0 +1,180 @@
+// Turns the numbers and figures in a file into quantities, which are counted in ticks.
+import big { Integer }
+import ./divisors { divide_exactly }
+import ./interval { End, Interval }
+import ./meaning
+import ./numeral { Numeral, power_of_ten }
+import ./ratio { Ratio }
+import ./rounding { Printed }
+import ./study { Figure, Quantity }
+import ./syntax { Declaration, Kind, Mistake, Rounded }
+
+// A tick is one in this decimal place.
+pub data Ticks { places: Size }
+
+pub spec fn Ticks.per_unit(self) -> Int { big.power(10, @places) }
+
+// How many ticks there are in `x`.
+pub spec fn Ticks.count(self, x: Ratio) -> Ratio {
+  Ratio { numerator: x.numerator * @per_unit(), denominator: x.denominator }
+}
+
+fn Ticks.of(self, numeral: Numeral) -> Integer {
+  claim @count(numeral.value()).equals(Ratio.whole(result.value()))
+
+  digits = numeral.padded(@places)
+  proof big.exponents_add(10, @places - numeral.places, numeral.places)
+  digits
+}
+
+// Whether `x` is the quantity's only value.
+pub spec fn Ticks.is_fixed(self, quantity: Quantity, x: Ratio) -> Bool {
+  quantity.figure is none
+    and quantity.limits.low is some(end)
+    and quantity.limits.high == end
+    and not end.is_open
+    and @count(x).equals(Ratio.whole(end.at.value()))
+}
+
+pub fn Ticks.exactly(self, numeral: Numeral) -> Quantity {
+  claim @is_fixed(result, numeral.value())
+
+  end = End { at: @of(numeral) }
+  Quantity { limits: Interval { low: end, high: end } }
+}
+
+// Returns the quantity for a figure that's declared on this line, below this rule.
+pub fn Ticks.figure(self, line: Int, declaration: Declaration, rule: Round?) -> Quantity {
+  // It allows all the values that the figure could have, and no others.
+  claim if succeeds {
+    every kept: Set<Int> {
+      every x: Ratio {
+        if x.denominator > 0 {
+          result.allows(kept, @count(x)) == meaning.could_be(declaration, x, rule, kept.has(line))
+        }
+      }
+    }
+  }
+
+  claim if succeeds {
+    every other: Int {
+      result.is_printed_on(other) == (other == line and declaration.rounded is not none)
+    }
+  }
+
+  limits = @limits(declaration.kind)
+  rounded = declaration.rounded else return Quantity { limits }
+  stated = rule else fail Mistake {
+    line,
+    message: "state the rule above this figure, as in \"rounding half-up\"",
+  }
+
+  Quantity { limits, figure: Figure { line, printed: @printed(line, rounded, stated) } }
+}
+
+fn Ticks.limits(self, kind: Kind) -> Interval {
+  claim every x: Ratio {
+    if x.denominator > 0 { result.has(@count(x)) == meaning.is_within_limits(x, kind) }
+  }
+
+  Interval { low: @limit(kind.low), high: @limit(kind.high) }
+}
+
+fn Ticks.limit(self, limit: Int?) -> End? { End { at: power_of_ten(@places).mul_int(try limit) } }
+
+fn Ticks.printed(self, line: Int, rounded: Rounded, rule: Round) -> Printed {
+  claim if succeeds {
+    result.rule == rule and every x: Ratio {
+      if x.denominator > 0 {
+        result.is_rounding_of(@count(x)) == meaning.rounds_to(x, rounded, rule)
+      }
+    }
+  }
+
+  written = rounded.step else Numeral { digits: Integer.from_int(1), places: rounded.value.places }
+  step = @of(written)
+  if step.sign() <= 0 {
+    fail Mistake { line, message: "a step has to be above zero" }
+  }
+
+  value = @of(rounded.value)
+  if value.div_rem_floor(step) is some(steps) and steps.remainder.is_zero() {
+    printed = Printed {
+      steps: steps.quotient,
+      half_step: divide_exactly(step, Integer.from_int(2)),
+      rule,
+    }
+
+    prove every x: Ratio {
+      if x.denominator > 0 {
+        printed.is_rounding_of(@count(x)) == meaning.rounds_to(x, rounded, rule)
+      }
+    } by {
+      ticks_round_alike(self, x, rounded, printed)
+    }
+
+    return printed
+  }
+
+  fail Mistake {
+    line,
+    message: "{rounded.value.text()} isn't a multiple of its step, {written.text()}",
+  }
+}
+
+proof fn ticks_round_alike(ticks: Ticks, x: Ratio, rounded: Rounded, printed: Printed) {
+  spec step = 2 * printed.half_step.value()
+  spec size = meaning.step_size(rounded)
+
+  require x.denominator > 0
+  require ticks.count(size).equals(Ratio.whole(step))
+  require ticks.count(rounded.value.value()).equals(Ratio.whole(printed.steps.value() * step))
+
+  claim printed.is_rounding_of(ticks.count(x)) == meaning.rounds_to(x, rounded, printed.rule)
+
+  prove every steps: meaning.Steps {
+    Ratio.whole(steps.count).times(size).equals(rounded.value.value())
+      == (steps.count == printed.steps.value())
+  } by {
+    count_is_unique(
+      ticks.per_unit(),
+      size,
+      rounded.value.value(),
+      step,
+      printed.steps.value(),
+      steps.count,
+    )
+  }
+
+  spec found = meaning.Steps { count: printed.steps.value() }
+  prove Ratio.whole(found.count).times(size).equals(rounded.value.value())
+  spec in_ticks = Ratio {
+    numerator: x.numerator * ticks.per_unit(),
+    denominator: x.denominator * step,
+  }
+
+  prove size.numerator > 0
+  prove x.over(size).equals(in_ticks)
+  rounding.equals_round_alike(x.over(size), in_ticks, printed.steps.value(), printed.rule)
+}
+
+proof fn count_is_unique(
+  per_unit: Int,
+  size: Ratio,
+  value: Ratio,
+  step: Int,
+  steps: Int,
+  count: Int,
+) {
+  require per_unit > 0, step > 0, size.denominator > 0, value.denominator > 0
+  require size.numerator * per_unit == step * size.denominator
+  require value.numerator * per_unit == steps * step * value.denominator
+  claim Ratio.whole(count).times(size).equals(value) == (count == steps)
+
+  // Each side is multiplied by `per_unit`, to make it a number of ticks.
+  spec scale = step * size.denominator * value.denominator
+  prove count * size.numerator * value.denominator * per_unit == count * scale
+  prove value.numerator * size.denominator * per_unit == steps * scale
+  prove scale > 0
+  prove (count * scale == steps * scale) == (count == steps)
+}
