@@ -2,7 +2,24 @@
 // nothing of ticks, intervals or equations, and shares no arithmetic with the code that it judges.
 import big
 import ./ratio { Ratio }
-import ./syntax { Declaration, Kind, Rounded }
+import ./syntax { Addend, Declaration, Kind, Operand, Relationship, Rounded, Subgroup }
+
+// A way that things could really be: an unrounded value for each name. Any fractions will do, since
+// they can always be put over one denominator.
+pub spec data World { names: List<Text>, numerators: List<Int>, denominator: Int }
+
+pub spec fn World.named(self, name: Text) -> Ratio {
+  numerator = if @names.find(name) is some(at) { @numerators.get(at) else 0 } else { 0 }
+  Ratio { numerator, denominator: @denominator }
+}
+
+// A number that's written in a relationship is exact.
+pub spec fn World.of(self, operand: Operand) -> Ratio {
+  match operand {
+    :name(name) => @named(name)
+    :literal(literal) => literal.numeral.value()
+  }
+}
 
 pub spec fn is_within_limits(x: Ratio, kind: Kind) -> Bool {
   match kind {
@@ -39,4 +56,36 @@ pub spec fn could_be(declaration: Declaration, x: Ratio, rule: Round?, is_kept: 
     } else {
       true
     }
+}
+
+// The value of the first `count` addends.
+pub spec fn World.total(self, addends: [Addend], count: Int) -> Ratio {
+  if count <= 0 or count > addends.size { return Ratio.whole(0) }
+  addend = addends[count - 1]
+  value = @of(addend.operand)
+  @total(addends, count - 1).plus(if addend.is_subtracted { value.negated() } else { value })
+}
+
+// The size of the first `count` subgroups together.
+pub spec fn World.everyone(self, subgroups: [Subgroup], count: Int) -> Ratio {
+  if count <= 0 or count > subgroups.size { return Ratio.whole(0) }
+  @everyone(subgroups, count - 1).plus(@of(subgroups[count - 1].size))
+}
+
+// The sum of the first `count` subgroups' rates, each times its size.
+pub spec fn World.weighted(self, subgroups: [Subgroup], count: Int) -> Ratio {
+  if count <= 0 or count > subgroups.size { return Ratio.whole(0) }
+  subgroup = subgroups[count - 1]
+  @weighted(subgroups, count - 1).plus(@of(subgroup.rate).times(@of(subgroup.size)))
+}
+
+pub spec fn World.satisfies(self, relationship: Relationship) -> Bool {
+  match relationship {
+    :sum(left, right) => @total(left, left.size).equals(@total(right, right.size))
+    :average(overall, subgroups) => @of(overall)
+      .times(@everyone(subgroups, subgroups.size))
+      .equals(@weighted(subgroups, subgroups.size))
+    :portion(part, rate, size) =>
+      @of(part).times(Ratio.whole(100)).equals(@of(rate).times(@of(size)))
+  }
 }

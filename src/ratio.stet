@@ -12,6 +12,15 @@ pub spec fn Ratio.equals(self, other: Ratio) -> Bool {
 
 pub spec fn Ratio.whole(number: Int) -> Ratio { Ratio { numerator: number, denominator: 1 } }
 
+pub spec fn Ratio.negated(self) -> Ratio { Ratio { ..self, numerator: -@numerator } }
+
+pub spec fn Ratio.plus(self, other: Ratio) -> Ratio {
+  Ratio {
+    numerator: @numerator * other.denominator + other.numerator * @denominator,
+    denominator: @denominator * other.denominator,
+  }
+}
+
 pub spec fn Ratio.times(self, other: Ratio) -> Ratio {
   Ratio { numerator: @numerator * other.numerator, denominator: @denominator * other.denominator }
 }
@@ -31,4 +40,37 @@ pub proof fn equals_compare_alike(a: Ratio, b: Ratio, number: Int) {
   require a.equals(b)
   claim (number * a.denominator < a.numerator) == (number * b.denominator < b.numerator)
   claim (number * a.denominator == a.numerator) == (number * b.denominator == b.numerator)
+}
+
+// Whether this is `numerator / denominator`.
+pub spec fn Ratio.is_quotient(self, numerator: Int, denominator: Int) -> Bool {
+  @equals(Ratio { numerator, denominator })
+}
+
+// The next three lemmas work with fractions that are over one denominator.
+pub proof fn numerators_add(a: Ratio, m: Int, b: Ratio, n: Int, denominator: Int) {
+  require a.is_quotient(m, denominator), b.is_quotient(n, denominator)
+  claim a.plus(b).is_quotient(m + n, denominator)
+}
+
+pub proof fn numerator_scales(a: Ratio, m: Int, factor: Ratio, n: Int, denominator: Int) {
+  require a.is_quotient(m, denominator), factor.equals(Ratio.whole(n))
+  claim a.times(factor).is_quotient(n * m, denominator)
+}
+
+pub proof fn numerators_compare(a: Ratio, m: Int, b: Ratio, n: Int, denominator: Int) {
+  require a.is_quotient(m, denominator), b.is_quotient(n, denominator)
+  claim a.equals(b) == (m == n)
+
+  if a.equals(b) {
+    equality_is_transitive(Ratio { numerator: m, denominator }, a, b)
+    equality_is_transitive(Ratio { numerator: m, denominator }, b, Ratio {
+      numerator: n,
+      denominator,
+    })
+  }
+
+  if m == n {
+    equality_is_transitive(a, Ratio { numerator: m, denominator }, b)
+  }
 }

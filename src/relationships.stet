@@ -1,11 +1,236 @@
 // The equation for each kind of relationship. Quantities are given by their places in the study.
 import big { Integer }
+import ./meaning { World }
+import ./ratio { Ratio }
 import ./study { Equation, Point, Term }
+import ./symbols { Symbols }
+import ./syntax { Addend, Mistake, Operand, Relationship, Subgroup, Unit }
 
-pub data Group { rate: Size, size: Integer }
+// Whether the equation holds for just those values that satisfy the relationship.
+pub spec fn says(equation: Equation, relationship: Relationship, symbols: Symbols) -> Bool {
+  every world: World {
+    every point: Point {
+      if symbols.pairs(world, point) and symbols.has_sizes_of(world) {
+        (equation.total(point) == 0) == world.satisfies(relationship)
+      }
+    }
+  }
+}
+
+pub fn equation_for(relationship: Relationship, line: Int, symbols: Symbols) -> Equation {
+  claim if succeeds { result.line == line and says(result, relationship, symbols) }
+
+  match relationship {
+    :sum(left, right) => {
+      unit = symbols.unit_of(line, left[0].operand)
+      added = terms_for(left, 1, unit, line, symbols)
+      taken = terms_for(right, -1, unit, line, symbols)
+      prove every world: World {
+        every point: Point {
+          if symbols.pairs(world, point) {
+            (total_of(added, point) + total_of(taken, point) == 0) == world.satisfies(relationship)
+          }
+        }
+      } by {
+        ratio.numerators_compare(
+          world.total(left, left.size),
+          total_of(added, point),
+          world.total(right, right.size),
+          -total_of(taken, point),
+          symbols.scale(point),
+        )
+      }
+
+      Equation { line, terms: added + taken }
+    }
+    :average(overall, subgroups) => {
+      unit = symbols.unit_of(line, overall)
+      groups = groups_for(subgroups, unit, line, symbols)
+      if groups.all(group => group.size.is_zero()) {
+        fail Mistake { line, message: "these subgroups are all empty, so they have no average" }
+      }
+
+      at = symbols.quantity(line, overall, unit)
+      equation = average(line, at, groups)
+      prove every world: World {
+        every point: Point {
+          if symbols.pairs(world, point) and symbols.has_sizes_of(world) {
+            (equation.total(point) == 0) == world.satisfies(relationship)
+          }
+        }
+      } by {
+        products_compare(
+          world.of(overall),
+          point.numerator(at),
+          world.everyone(subgroups, subgroups.size),
+          groups.sum(group => group.size.value()),
+          world.weighted(subgroups, subgroups.size),
+          groups.sum(group => group.size.value() * point.numerator(group.rate)),
+          symbols.scale(point),
+        )
+      }
+
+      equation
+    }
+    :portion(part, rate, size) => {
+      part_at = symbols.quantity(line, part, :plain)
+      rate_at = symbols.quantity(line, rate, :percentage)
+      count = symbols.size(line, size)
+      equation = portion(line, part_at, rate_at, count)
+      prove every world: World {
+        every point: Point {
+          if symbols.pairs(world, point) and symbols.has_sizes_of(world) {
+            (equation.total(point) == 0) == world.satisfies(relationship)
+          }
+        }
+      } by {
+        spec scale = symbols.scale(point)
+        ratio.numerator_scales(
+          world.of(rate),
+          point.numerator(rate_at),
+          world.of(size),
+          count.value(),
+          scale,
+        )
+        products_compare(
+          world.of(part),
+          point.numerator(part_at),
+          Ratio.whole(100),
+          100,
+          world.of(rate).times(world.of(size)),
+          count.value() * point.numerator(rate_at),
+          scale,
+        )
+      }
+
+      equation
+    }
+  }
+}
+
+spec fn total_of(terms: [Term], point: Point) -> Int {
+  terms.sum(term => term.weight.value() * point.numerator(term.quantity))
+}
+
+// `side` is 1 for the left of a sum's `=`, and -1 for the right.
+fn terms_for(addends: [Addend], side: Int, unit: Unit, line: Int, symbols: Symbols) -> List<Term> {
+  require side == 1 or side == -1
+  claim if succeeds {
+    every world: World {
+      every point: Point {
+        if symbols.pairs(world, point) {
+          world.total(addends, addends.size)
+            .is_quotient(side * total_of(result, point), symbols.scale(point))
+        }
+      }
+    }
+  }
+
+  var terms = List<Term>()
+  for at, addend in addends {
+    invariant every world: World {
+      every point: Point {
+        if symbols.pairs(world, point) {
+          world.total(addends, at).is_quotient(side * total_of(terms, point), symbols.scale(point))
+        }
+      }
+    }
+
+    quantity = symbols.quantity(line, addend.operand, unit)
+    weight = Integer.from_int(if addend.is_subtracted { -side } else { side })
+    spec before = terms
+    terms.push(Term { weight, quantity })
+    prove every world: World {
+      every point: Point {
+        if symbols.pairs(world, point) {
+          world.total(addends, at + 1)
+            .is_quotient(side * total_of(terms, point), symbols.scale(point))
+        }
+      }
+    } by {
+      spec value = world.of(addend.operand)
+      spec signed = if addend.is_subtracted { value.negated() } else { value }
+      spec change = if addend.is_subtracted {
+        -point.numerator(quantity)
+      } else {
+        point.numerator(quantity)
+      }
+
+      prove value.is_quotient(point.numerator(quantity), symbols.scale(point))
+      prove side * total_of(terms, point) == side * total_of(before, point) + change
+      ratio.numerators_add(
+        world.total(addends, at),
+        side * total_of(before, point),
+        signed,
+        change,
+        symbols.scale(point),
+      )
+    }
+  }
+
+  terms
+}
+
+data Group { rate: Size, size: Integer }
+
+// Whether the groups have the same sums as the first `count` subgroups.
+spec fn sums_match(
+  groups: [Group],
+  subgroups: [Subgroup],
+  count: Int,
+  world: World,
+  point: Point,
+  scale: Int,
+) -> Bool {
+  world.everyone(subgroups, count).equals(Ratio.whole(groups.sum(group => group.size.value())))
+    and world.weighted(subgroups, count)
+      .is_quotient(groups.sum(group => group.size.value() * point.numerator(group.rate)), scale)
+}
+
+fn groups_for(subgroups: [Subgroup], unit: Unit, line: Int, symbols: Symbols) -> List<Group> {
+  claim if succeeds {
+    every world: World {
+      every point: Point {
+        if symbols.pairs(world, point) and symbols.has_sizes_of(world) {
+          sums_match(result, subgroups, subgroups.size, world, point, symbols.scale(point))
+        }
+      }
+    }
+  }
+
+  var groups = List<Group>()
+  for at, subgroup in subgroups {
+    invariant every world: World {
+      every point: Point {
+        if symbols.pairs(world, point) and symbols.has_sizes_of(world) {
+          sums_match(groups, subgroups, at, world, point, symbols.scale(point))
+        }
+      }
+    }
+
+    group = Group {
+      rate: symbols.quantity(line, subgroup.rate, unit),
+      size: symbols.size(line, subgroup.size),
+    }
+
+    prove every world: World {
+      every point: Point {
+        if symbols.pairs(world, point) and symbols.has_sizes_of(world) {
+          sums_match(groups + [group], subgroups, at + 1, world, point, symbols.scale(point))
+        }
+      }
+    } by {
+      one_more_group(groups, group, subgroups, at, world, point, symbols.scale(point))
+    }
+
+    groups.push(group)
+  }
+
+  groups
+}
 
 // Says that `overall` is the average of the groups' rates, weighted by their sizes.
-pub fn average(line: Int, overall: Size, groups: [Group]) -> Equation {
+fn average(line: Int, overall: Size, groups: [Group]) -> Equation {
   claim result.line == line
   claim every point: Point {
     (result.total(point) == 0)
@@ -30,7 +255,7 @@ pub fn average(line: Int, overall: Size, groups: [Group]) -> Equation {
 }
 
 // Says that `part` is `rate` percent of `size`.
-pub fn portion(line: Int, part: Size, rate: Size, size: Integer) -> Equation {
+fn portion(line: Int, part: Size, rate: Size, size: Integer) -> Equation {
   claim result.line == line
   claim every point: Point {
     (result.total(point) == 0)
@@ -42,4 +267,45 @@ pub fn portion(line: Int, part: Size, rate: Size, size: Integer) -> Equation {
     Term { weight: Integer.from_int(-100), quantity: part },
   ]
   Equation { line, terms }
+}
+
+proof fn one_more_group(
+  groups: [Group],
+  group: Group,
+  subgroups: [Subgroup],
+  at: Int,
+  world: World,
+  point: Point,
+  scale: Int,
+) {
+  require 0 <= at < subgroups.size, sums_match(groups, subgroups, at, world, point, scale)
+  require world.of(subgroups[at].rate).is_quotient(point.numerator(group.rate), scale)
+  require world.of(subgroups[at].size).equals(Ratio.whole(group.size.value()))
+  claim sums_match(groups + [group], subgroups, at + 1, world, point, scale)
+
+  spec rate = world.of(subgroups[at].rate)
+  spec size = world.of(subgroups[at].size)
+  ratio.numerators_add(
+    world.everyone(subgroups, at),
+    groups.sum(it => it.size.value()),
+    size,
+    group.size.value(),
+    1,
+  )
+  ratio.numerator_scales(rate, point.numerator(group.rate), size, group.size.value(), scale)
+  ratio.numerators_add(
+    world.weighted(subgroups, at),
+    groups.sum(it => it.size.value() * point.numerator(it.rate)),
+    rate.times(size),
+    group.size.value() * point.numerator(group.rate),
+    scale,
+  )
+}
+
+proof fn products_compare(a: Ratio, m: Int, factor: Ratio, k: Int, b: Ratio, n: Int, scale: Int) {
+  require a.is_quotient(m, scale), factor.equals(Ratio.whole(k)), b.is_quotient(n, scale)
+  claim a.times(factor).equals(b) == (k * m == n)
+
+  ratio.numerator_scales(a, m, factor, k, scale)
+  ratio.numerators_compare(a.times(factor), k * m, b, n, scale)
 }

@@ -2,8 +2,9 @@
 import unicode
 import ./interval { End, Interval }
 import ./numeral { exact_text, power_of_ten }
-import ./paper { Label, Paper }
+import ./paper { Paper }
 import ./study { Quantity, Values }
+import ./symbols { Label }
 import ./syntax
 import ./verdict { Verdict }
 
