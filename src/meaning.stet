@@ -2,7 +2,7 @@
 // nothing of ticks, intervals or equations, and shares no arithmetic with the code that it judges.
 import big
 import ./ratio { Ratio }
-import ./syntax { Addend, Declaration, Kind, Operand, Relationship, Rounded, Subgroup }
+import ./syntax { Addend, Declaration, Entry, Kind, Line, Operand, Relationship, Rounded, Subgroup }
 
 // A way that things could really be: an unrounded value for each name. Any fractions will do, since
 // they can always be put over one denominator.
@@ -88,4 +88,44 @@ pub spec fn World.satisfies(self, relationship: Relationship) -> Bool {
     :portion(part, rate, size) =>
       @of(part).times(Ratio.whole(100)).equals(@of(rate).times(@of(size)))
   }
+}
+
+// The rule on the nearest `rounding` line above `lines[at]`.
+pub spec fn rule_above(lines: [Line], at: Int) -> Round? {
+  if at <= 0 or at > lines.size { return none }
+  if lines[at - 1].entry is :rounding(rule) { rule } else { rule_above(lines, at - 1) }
+}
+
+// Whether the name that's declared here, if any, has a value that the declaration allows.
+pub spec fn World.obeys(self, entry: Entry, rule: Round?, is_kept: Bool) -> Bool {
+  match entry {
+    :size(name, size) => @named(name).equals(size.value())
+    :figure(declaration) => could_be(declaration, @named(declaration.name), rule, is_kept)
+    :rounding(_) | :relationship(_) => true
+  }
+}
+
+pub spec fn World.obeys_first(self, count: Int, lines: [Line], kept: Set<Int>) -> Bool {
+  every at in 0..min(count, lines.size) {
+    @obeys(lines[at].entry, rule_above(lines, at), kept.has(lines[at].number))
+  }
+}
+
+pub spec fn World.satisfies_first(self, count: Int, lines: [Line], kept: Set<Int>) -> Bool {
+  every at in 0..min(count, lines.size) {
+    if lines[at].entry is :relationship(relationship) and kept.has(lines[at].number) {
+      @satisfies(relationship)
+    }
+  }
+}
+
+// Whether these values have the file's sizes and limits, and make the kept statements true.
+pub spec fn World.fits(self, lines: [Line], kept: Set<Int>) -> Bool {
+  @denominator > 0
+    and @obeys_first(lines.size, lines, kept)
+    and @satisfies_first(lines.size, lines, kept)
+}
+
+pub spec fn can_be_true(lines: [Line], kept: Set<Int>) -> Bool {
+  any world: World { world.fits(lines, kept) }
 }

@@ -1,62 +1,167 @@
 // Turns the lines of a file into a study, and keeps the names and words that a report needs.
+import ./meaning { World }
 import ./relationships
-import ./study { Equation, Study }
+import ./study { Equation, Point, Study }
 import ./symbols { Label, Symbols }
 import ./syntax { Entry, Line, Operand, Relationship }
 import ./ticks { Ticks }
 
-pub data Paper {
-  study: Study,
-  ticks: Ticks,
+pub type Paper {
+  // What the file says.
+  pub readonly lines: ProofOnly<List<Line>>,
+  pub readonly study: Study,
+  pub readonly ticks: Ticks,
   // The study's first quantities, in order. The rest are the numbers written in relationships.
-  labels: List<Label>,
+  pub readonly labels: List<Label>,
   // Each line's text.
   texts: Map<Int, Text>,
   // The labels that each relationship's line names.
-  mentions: Map<Int, List<Size>>,
+  pub readonly mentions: Map<Int, List<Size>>,
 }
+  // The study asks no more than the file does: statements that could be true have values that fit.
+  claim every kept: Set<Int> {
+    if meaning.can_be_true(@lines, kept) { @study.agrees(kept) }
+  }
+  // Nor does it ask less: values that fit the study fit the file.
+  claim every kept: Set<Int> {
+    every point: Point {
+      if @study.is_fit_by(kept, point) {
+        symbols.world_at(point, @labels, @ticks).fits(@lines, kept)
+      }
+    }
+  }
 
 pub fn Paper.text_of(self, line: Int) -> Str { @texts.get(line) else panic("the line is blank") }
 
 pub fn read(source: Str) -> Paper {
+  claim if succeeds {
+    any syntax.parse(parsed) returned lines { parsed == source and result.lines == lines }
+  }
+
   lines = syntax.parse(source)
 
   // Names come first, so that a relationship may be above them.
-  var symbols = declare_names(lines)
-  for line in lines {
-    :relationship(relationship) = line.entry else continue
-    for operand in operands(relationship) {
-      if operand is :literal(literal) { symbols.add_number(literal) }
+  var known = declare_names(lines)
+  add_numbers(edit known, lines)
+  Related { equations, mentions } = relate(lines, known)
+  prove every kept: Set<Int> {
+    every world: World {
+      if world.fits(lines, kept) { fits(known, equations, kept, known.point_for(world)) }
     }
+  } by {
+    symbols.world_has_a_point(known, world)
+    symbols.pairs_are_allowed_alike(known, kept, world, known.point_for(world))
   }
 
-  var equations = List<Equation>(), mentions = Map<Int, List<Size>>()
-  for line in lines {
-    :relationship(relationship) = line.entry else continue
-    names = operands(relationship).filter(operand => operand is :name(_))
-    mentions[line.number] = names.map(name => symbols.look_up(line.number, name))
-    equations.push(relationships.equation_for(relationship, line.number, symbols))
+  prove every kept: Set<Int> {
+    every point: Point {
+      if fits(known, equations, kept, point) {
+        symbols.world_at(point, known.labels, known.ticks).fits(lines, kept)
+      }
+    }
+  } by {
+    symbols.point_has_a_world(known, kept, point)
+    symbols.pairs_are_allowed_alike(
+      known,
+      kept,
+      symbols.world_at(point, known.labels, known.ticks),
+      point,
+    )
   }
 
   Paper {
-    study: Study { quantities: symbols.quantities, equations },
-    ticks: symbols.ticks,
-    labels: symbols.labels,
+    lines: proof_only(lines),
+    study: Study { quantities: known.quantities, equations },
+    ticks: known.ticks,
+    labels: known.labels,
     texts: Map.of(lines, line => (line.number, line.text)),
     mentions,
   }
 }
 
+spec fn fits(known: Symbols, equations: [Equation], kept: Set<Int>, point: Point) -> Bool {
+  point.denominator > 0
+    and point.numerators.size == known.quantities.size
+    and (every at, quantity in known.quantities { quantity.allows(kept, point.at(at)) })
+    and all_hold(equations, kept, point)
+}
+
+spec fn all_hold(equations: [Equation], kept: Set<Int>, point: Point) -> Bool {
+  every equation in equations {
+    if kept.has(equation.line) { equation.total(point) == 0 }
+  }
+}
+
+// Whether the names may have just the values that the first `count` lines allow.
+spec fn declares_first(count: Int, lines: [Line], known: Symbols) -> Bool {
+  every kept: Set<Int> {
+    every world: World {
+      if world.denominator > 0 {
+        known.allows(kept, world) == world.obeys_first(count, lines, kept)
+      }
+    }
+  }
+}
+
 fn declare_names(lines: [Line]) -> Symbols {
+  claim if succeeds { declares_first(lines.size, lines, result) }
+
   // Half of a step needs one more place than the step does.
   ticks = Ticks { places: (lines.map(line => most_places(line.entry)).max() else 0) + 1 }
-  var symbols = Symbols.new(ticks), rule: Round? = none
-  for line in lines {
-    symbols.declare(line, rule)
+  var known = Symbols.new(ticks), rule: Round? = none
+  for at, line in lines {
+    invariant known.labels.size == known.quantities.size
+    invariant rule == meaning.rule_above(lines, at)
+    invariant declares_first(at, lines, known)
+
+    known.declare(line, rule)
     if line.entry is :rounding(stated) { rule = stated }
   }
 
-  symbols
+  known
+}
+
+fn add_numbers(edit known: Symbols, lines: [Line]) {
+  claim known.ticks == old known.ticks and known.labels == old known.labels
+  claim every at in 0..known.labels.size { known.quantities[at] == (old known.quantities)[at] }
+
+  for line in lines {
+    :relationship(relationship) = line.entry else continue
+    for operand in operands(relationship) {
+      if operand is :literal(literal) { known.add_number(literal) }
+    }
+  }
+}
+
+data Related { equations: List<Equation>, mentions: Map<Int, List<Size>> }
+
+// Whether the equations hold for just those values that satisfy the first `count` lines.
+spec fn relates_first(count: Int, lines: [Line], known: Symbols, equations: [Equation]) -> Bool {
+  every kept: Set<Int> {
+    every world: World {
+      every point: Point {
+        if known.pairs(world, point) and known.has_sizes_of(world) {
+          all_hold(equations, kept, point) == world.satisfies_first(count, lines, kept)
+        }
+      }
+    }
+  }
+}
+
+fn relate(lines: [Line], known: Symbols) -> Related {
+  claim if succeeds { relates_first(lines.size, lines, known, result.equations) }
+
+  var equations = List<Equation>(), mentions = Map<Int, List<Size>>()
+  for at, line in lines {
+    invariant relates_first(at, lines, known, equations)
+
+    :relationship(relationship) = line.entry else continue
+    names = operands(relationship).filter(operand => operand is :name(_))
+    mentions[line.number] = names.map(name => known.look_up(line.number, name))
+    equations.push(relationships.equation_for(relationship, line.number, known))
+  }
+
+  Related { equations, mentions }
 }
 
 fn most_places(entry: Entry) -> Size {

@@ -138,3 +138,16 @@ fn Equation.holds(self, values: Values) -> Bool {
 
   total.is_zero()
 }
+
+pub proof fn equals_are_allowed_alike(quantity: Quantity, lines: Set<Int>, a: Ratio, b: Ratio) {
+  require a.equals(b)
+  claim quantity.allows(lines, a) == quantity.allows(lines, b)
+
+  if quantity.limits.low is some(end) { ratio.equals_compare_alike(a, b, end.at.value()) }
+  if quantity.limits.high is some(end) { ratio.equals_compare_alike(a, b, end.at.value()) }
+  if quantity.figure is some(Figure { printed, .. }) {
+    spec step = Ratio.whole(2 * printed.half_step.value())
+    prove a.over(step).equals(b.over(step))
+    rounding.equals_round_alike(a.over(step), b.over(step), printed.steps.value(), printed.rule)
+  }
+}

@@ -54,17 +54,71 @@ pub spec fn Symbols.has_sizes_of(self, world: World) -> Bool {
   }
 }
 
+// Whether each named quantity may have the value that the world gives its name.
+pub spec fn Symbols.allows(self, kept: Set<Int>, world: World) -> Bool {
+  every at, label in @labels {
+    @quantities[at].allows(kept, @ticks.count(world.named(label.name)))
+  }
+}
+
+// The values that a point gives to the names, in the file's own units.
+pub spec fn world_at(point: Point, labels: [Label], ticks: Ticks) -> World {
+  World {
+    names: labels.map(label => label.name),
+    numerators: point.numerators,
+    denominator: point.denominator * ticks.per_unit(),
+  }
+}
+
+// A point that has the world's values.
+pub spec fn Symbols.point_for(self, world: World) -> Point {
+  numerators = range_list(0, @quantities.size).map(at => @numerator_for(world, at))
+  Point { numerators, denominator: world.denominator }
+}
+
+spec fn Symbols.numerator_for(self, world: World, at: Int) -> Int {
+  if @labels.get(at) is some(label) { return @ticks.count(world.named(label.name)).numerator }
+  if @quantities.get(at) is some(quantity) and quantity.limits.low is some(end) {
+    end.at.value() * world.denominator
+  } else {
+    0
+  }
+}
+
 pub fn Symbols.new(ticks: Ticks) -> Symbols { Symbols { ticks } }
 
 // Adds the name that the line declares, if any. `rule` is the one that's above the line.
 pub fn Symbols.declare(edit self, line: Line, rule: Round?) {
   proved require @labels.size == @quantities.size
   claim @labels.size == @quantities.size and @ticks == old @ticks
+  claim if succeeds {
+    every kept: Set<Int> {
+      every world: World {
+        if world.denominator > 0 {
+          @allows(kept, world)
+            == ((old self).allows(kept, world)
+              and world.obeys(line.entry, rule, kept.has(line.number)))
+        }
+      }
+    }
+  }
 
   match line.entry {
     :size(name, numeral) => {
       role = Role.size(as_size(line.number, numeral))
-      @add_named(Label { line: line.number, name, role }, @ticks.exactly(numeral))
+      quantity = @ticks.exactly(numeral)
+      prove every kept: Set<Int> {
+        every world: World {
+          if world.denominator > 0 {
+            quantity.allows(kept, @ticks.count(world.named(name)))
+              == world.named(name).equals(numeral.value())
+          }
+        }
+      } by {
+        ticks.fixed_has_one_value(@ticks, quantity, numeral.value(), kept, world.named(name))
+      }
+
+      @add_named(Label { line: line.number, name, role }, quantity)
     }
     :figure(declaration) => {
       label = Label { line: line.number, name: declaration.name, role: :figure(declaration) }
@@ -80,6 +134,13 @@ fn Symbols.add_named(edit self, take label: Label, take quantity: Quantity) {
     @ticks.is_fixed(quantity, Ratio.whole(size.value()))
   }
 
+  claim @ticks == old @ticks
+  claim if succeeds {
+    @labels == old @labels + [label] and @quantities == old @quantities + [quantity]
+  }
+
+  claim @labels.size == @quantities.size
+
   operand = Operand.name(label.name)
   if @positions.get(operand) is some(earlier) {
     message = "{label.name} is already declared on line {@labels[earlier].line}"
@@ -94,6 +155,9 @@ fn Symbols.add_named(edit self, take label: Label, take quantity: Quantity) {
 
 // This has to come after the names are declared.
 pub fn Symbols.add_number(edit self, literal: Literal) {
+  claim @ticks == old @ticks and @labels == old @labels
+  claim every at in 0..@labels.size { @quantities[at] == (old @quantities)[at] }
+
   operand = Operand.literal(literal)
   if @positions.has(operand) { return }
   @operands = proof_only(@operands + [operand])
@@ -151,4 +215,83 @@ fn as_size(line: Int, numeral: Numeral) -> Integer {
   }
 
   numeral.digits
+}
+
+pub proof fn world_has_a_point(symbols: Symbols, world: World) {
+  require world.denominator > 0
+  claim symbols.pairs(world, symbols.point_for(world))
+
+  spec point = symbols.point_for(world)
+  prove every at, operand in symbols.operands {
+    world.of(operand).is_quotient(point.numerator(at), symbols.scale(point))
+  } by {
+    prove point.numerator(at) == symbols.numerator_for(world, at)
+    cases at < symbols.labels.size
+  }
+}
+
+pub proof fn point_has_a_world(symbols: Symbols, kept: Set<Int>, point: Point) {
+  require point.denominator > 0, point.numerators.size == symbols.quantities.size
+  require every at, quantity in symbols.quantities { quantity.allows(kept, point.at(at)) }
+  claim symbols.pairs(world_at(point, symbols.labels, symbols.ticks), point)
+
+  spec world = world_at(point, symbols.labels, symbols.ticks)
+  prove every at, operand in symbols.operands {
+    world.of(operand).is_quotient(point.numerator(at), symbols.scale(point))
+  } by {
+    if at < symbols.labels.size {
+      prove world.names.find(symbols.labels[at].name) == at
+    } else {
+      spec x = Ratio { numerator: point.numerator(at), denominator: symbols.scale(point) }
+      study.equals_are_allowed_alike(
+        symbols.quantities[at],
+        kept,
+        point.at(at),
+        symbols.ticks.count(x),
+      )
+      ticks.fixed_has_one_value(symbols.ticks, symbols.quantities[at], world.of(operand), kept, x)
+    }
+  }
+}
+
+pub proof fn pairs_are_allowed_alike(symbols: Symbols, kept: Set<Int>, world: World, point: Point) {
+  require symbols.pairs(world, point)
+  claim symbols.allows(kept, world)
+    == every at, quantity in symbols.quantities { quantity.allows(kept, point.at(at)) }
+  claim if symbols.allows(kept, world) { symbols.has_sizes_of(world) }
+
+  prove every at, quantity in symbols.quantities {
+    quantity.allows(kept, point.at(at))
+      == quantity.allows(kept, symbols.ticks.count(world.of(symbols.operands[at])))
+  } by {
+    study.equals_are_allowed_alike(
+      quantity,
+      kept,
+      point.at(at),
+      symbols.ticks.count(world.of(symbols.operands[at])),
+    )
+  }
+
+  prove every at in symbols.labels.size..symbols.quantities.size {
+    symbols.quantities[at].allows(kept, point.at(at))
+  } by {
+    spec value = world.of(symbols.operands[at])
+    ticks.fixed_has_one_value(symbols.ticks, symbols.quantities[at], value, kept, value)
+  }
+
+  prove every at, label in symbols.labels {
+    if label.role is :size(size) and symbols.allows(kept, world) {
+      world.named(label.name).equals(Ratio.whole(size.value()))
+    }
+  } by {
+    if label.role is :size(size) {
+      ticks.fixed_has_one_value(
+        symbols.ticks,
+        symbols.quantities[at],
+        Ratio.whole(size.value()),
+        kept,
+        world.named(label.name),
+      )
+    }
+  }
 }

@@ -178,3 +178,22 @@ proof fn count_is_unique(
   prove scale > 0
   prove (count * scale == steps * scale) == (count == steps)
 }
+
+pub proof fn fixed_has_one_value(
+  ticks: Ticks,
+  quantity: Quantity,
+  value: Ratio,
+  kept: Set<Int>,
+  x: Ratio,
+) {
+  require ticks.is_fixed(quantity, value), x.denominator > 0
+  claim quantity.allows(kept, ticks.count(x)) == x.equals(value)
+
+  if quantity.limits.low is some(end) {
+    spec exact = Ratio { numerator: end.at.value(), denominator: ticks.per_unit() }
+    prove value.equals(exact)
+    prove quantity.allows(kept, ticks.count(x)) == x.equals(exact)
+    if x.equals(value) { ratio.equality_is_transitive(x, value, exact) }
+    if x.equals(exact) { ratio.equality_is_transitive(x, exact, value) }
+  }
+}
