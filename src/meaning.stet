@@ -90,6 +90,17 @@ pub spec fn World.satisfies(self, relationship: Relationship) -> Bool {
   }
 }
 
+pub spec fn is_printed_figure(entry: Entry) -> Bool {
+  entry is :figure(declaration) and declaration.rounded is not none
+}
+
+// A statement is a printed figure or a relationship.
+pub spec fn has_statement_on(number: Int, lines: [Line]) -> Bool {
+  any line in lines {
+    line.number == number and (is_printed_figure(line.entry) or line.entry is :relationship(_))
+  }
+}
+
 // The rule on the nearest `rounding` line above `lines[at]`.
 pub spec fn rule_above(lines: [Line], at: Int) -> Round? {
   if at <= 0 or at > lines.size { return none }

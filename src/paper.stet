@@ -18,7 +18,11 @@ pub type Paper {
   // The labels that each relationship's line names.
   pub readonly mentions: Map<Int, List<Size>>,
 }
-  // The study asks no more than the file does: statements that could be true have values that fit.
+  // The study has the file's statements, and no others.
+  claim every number: Int {
+    @study.has_statement_on(number) == meaning.has_statement_on(number, @lines)
+  }
+  // It asks no more than the file does: statements that could be true have values that fit.
   claim every kept: Set<Int> {
     if meaning.can_be_true(@lines, kept) { @study.agrees(kept) }
   }
@@ -44,34 +48,48 @@ pub fn read(source: Str) -> Paper {
   var known = declare_names(lines)
   add_numbers(edit known, lines)
   Related { equations, mentions } = relate(lines, known)
+  prove every number: Int {
+    study.figures_on(number, known.quantities) + study.equations_on(number, equations) <= 1
+  } by {
+    statements_on_a_line(number, lines)
+  }
+
+  spec symbol_table = known
+  built = Study.new(known.quantities, equations)
+  prove every number: Int {
+    built.has_statement_on(number) == meaning.has_statement_on(number, lines)
+  } by {
+    statements_on_a_line(number, lines)
+  }
+
   prove every kept: Set<Int> {
     every world: World {
-      if world.fits(lines, kept) { fits(known, equations, kept, known.point_for(world)) }
+      if world.fits(lines, kept) { built.is_fit_by(kept, symbol_table.point_for(world)) }
     }
   } by {
-    symbols.world_has_a_point(known, world)
-    symbols.pairs_are_allowed_alike(known, kept, world, known.point_for(world))
+    symbols.world_has_a_point(symbol_table, world)
+    symbols.pairs_are_allowed_alike(symbol_table, kept, world, symbol_table.point_for(world))
   }
 
   prove every kept: Set<Int> {
     every point: Point {
-      if fits(known, equations, kept, point) {
-        symbols.world_at(point, known.labels, known.ticks).fits(lines, kept)
+      if built.is_fit_by(kept, point) {
+        symbols.world_at(point, symbol_table.labels, symbol_table.ticks).fits(lines, kept)
       }
     }
   } by {
-    symbols.point_has_a_world(known, kept, point)
+    symbols.point_has_a_world(symbol_table, kept, point)
     symbols.pairs_are_allowed_alike(
-      known,
+      symbol_table,
       kept,
-      symbols.world_at(point, known.labels, known.ticks),
+      symbols.world_at(point, symbol_table.labels, symbol_table.ticks),
       point,
     )
   }
 
   Paper {
     lines: proof_only(lines),
-    study: Study { quantities: known.quantities, equations },
+    study: built,
     ticks: known.ticks,
     labels: known.labels,
     texts: Map.of(lines, line => (line.number, line.text)),
@@ -79,11 +97,18 @@ pub fn read(source: Str) -> Paper {
   }
 }
 
-spec fn fits(known: Symbols, equations: [Equation], kept: Set<Int>, point: Point) -> Bool {
-  point.denominator > 0
-    and point.numerators.size == known.quantities.size
-    and (every at, quantity in known.quantities { quantity.allows(kept, point.at(at)) })
-    and all_hold(equations, kept, point)
+spec fn figures_on(number: Int, lines: [Line]) -> Int {
+  lines.count(line => line.number == number and meaning.is_printed_figure(line.entry))
+}
+
+spec fn relationships_on(number: Int, lines: [Line]) -> Int {
+  lines.count(line => line.number == number and line.entry is :relationship(_))
+}
+
+proof fn statements_on_a_line(number: Int, lines: [Line]) {
+  spec count = figures_on(number, lines) + relationships_on(number, lines)
+  claim count <= lines.count(line => line.number == number)
+  claim (count > 0) == meaning.has_statement_on(number, lines)
 }
 
 spec fn all_hold(equations: [Equation], kept: Set<Int>, point: Point) -> Bool {
@@ -105,6 +130,11 @@ spec fn declares_first(count: Int, lines: [Line], known: Symbols) -> Bool {
 
 fn declare_names(lines: [Line]) -> Symbols {
   claim if succeeds { declares_first(lines.size, lines, result) }
+  claim if succeeds {
+    every number: Int {
+      study.figures_on(number, result.quantities) == figures_on(number, lines)
+    }
+  }
 
   // Half of a step needs one more place than the step does.
   ticks = Ticks { places: (lines.map(line => most_places(line.entry)).max() else 0) + 1 }
@@ -113,6 +143,9 @@ fn declare_names(lines: [Line]) -> Symbols {
     invariant known.labels.size == known.quantities.size
     invariant rule == meaning.rule_above(lines, at)
     invariant declares_first(at, lines, known)
+    invariant every number: Int {
+      study.figures_on(number, known.quantities) == figures_on(number, lines[..at])
+    }
 
     known.declare(line, rule)
     if line.entry is :rounding(stated) { rule = stated }
@@ -124,6 +157,9 @@ fn declare_names(lines: [Line]) -> Symbols {
 fn add_numbers(edit known: Symbols, lines: [Line]) {
   claim known.ticks == old known.ticks and known.labels == old known.labels
   claim every at in 0..known.labels.size { known.quantities[at] == (old known.quantities)[at] }
+  claim every number: Int {
+    study.figures_on(number, known.quantities) == study.figures_on(number, old known.quantities)
+  }
 
   for line in lines {
     :relationship(relationship) = line.entry else continue
@@ -150,10 +186,18 @@ spec fn relates_first(count: Int, lines: [Line], known: Symbols, equations: [Equ
 
 fn relate(lines: [Line], known: Symbols) -> Related {
   claim if succeeds { relates_first(lines.size, lines, known, result.equations) }
+  claim if succeeds {
+    every number: Int {
+      study.equations_on(number, result.equations) == relationships_on(number, lines)
+    }
+  }
 
   var equations = List<Equation>(), mentions = Map<Int, List<Size>>()
   for at, line in lines {
     invariant relates_first(at, lines, known, equations)
+    invariant every number: Int {
+      study.equations_on(number, equations) == relationships_on(number, lines[..at])
+    }
 
     :relationship(relationship) = line.entry else continue
     names = operands(relationship).filter(operand => operand is :name(_))

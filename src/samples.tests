@@ -32,7 +32,7 @@ pub fn shares(percents: [Int], rule: Round) -> Study {
 
   quantities.push(Quantity { limits: between(1000, 1000) })
   weights = List.filled(percents.size, 1) + [-1]
-  Study { quantities, equations: [equation(percents.size + 1, weights)] }
+  Study.new(quantities, [equation(percents.size + 1, weights)])
 }
 
 pub fn values(numerators: [Int], denominator: Int = 1) -> Values {
@@ -60,5 +60,5 @@ pub fn SmallStudy.study(self) -> Study {
     if small is some(weights) { equations.push(equation(at + 5, weights.map(n => Int(n)))) }
   }
 
-  Study { quantities, equations }
+  Study.new(quantities, equations)
 }

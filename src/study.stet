@@ -19,8 +19,28 @@ pub data Term { weight: Integer, quantity: Size }
 // Says that the terms add up to zero.
 pub data Equation { line: Int, terms: List<Term> }
 
-pub data Study { quantities: List<Quantity>, equations: List<Equation> }
+pub type Study { pub readonly quantities: List<Quantity>, pub readonly equations: List<Equation> }
   where equations.all(equation => equation.terms.all(term => term.quantity < quantities.size))
+  // No two statements share a line, so dropping a line drops just one of them.
+  claim every line: Int {
+    figures_on(line, @quantities) + equations_on(line, @equations) <= 1
+  }
+
+pub spec fn figures_on(line: Int, quantities: [Quantity]) -> Int {
+  quantities.count(quantity => quantity.is_printed_on(line))
+}
+
+pub spec fn equations_on(line: Int, equations: [Equation]) -> Int {
+  equations.count(equation => equation.line == line)
+}
+
+pub fn Study.new(take quantities: List<Quantity>, take equations: List<Equation>) -> Study {
+  proved require every line: Int {
+    figures_on(line, quantities) + equations_on(line, equations) <= 1
+  }
+
+  Study { quantities, equations }
+}
 
 // A value for each quantity, over one denominator.
 pub data Values { numerators: List<Integer>, denominator: Integer }

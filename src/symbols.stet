@@ -92,6 +92,14 @@ pub fn Symbols.declare(edit self, line: Line, rule: Round?) {
   proved require @labels.size == @quantities.size
   claim @labels.size == @quantities.size and @ticks == old @ticks
   claim if succeeds {
+    every number: Int {
+      study.figures_on(number, @quantities)
+        == study.figures_on(number, old @quantities)
+          + Int(line.number == number and meaning.is_printed_figure(line.entry))
+    }
+  }
+
+  claim if succeeds {
     every kept: Set<Int> {
       every world: World {
         if world.denominator > 0 {
@@ -157,6 +165,9 @@ fn Symbols.add_named(edit self, take label: Label, take quantity: Quantity) {
 pub fn Symbols.add_number(edit self, literal: Literal) {
   claim @ticks == old @ticks and @labels == old @labels
   claim every at in 0..@labels.size { @quantities[at] == (old @quantities)[at] }
+  claim every line: Int {
+    study.figures_on(line, @quantities) == study.figures_on(line, old @quantities)
+  }
 
   operand = Operand.literal(literal)
   if @positions.has(operand) { return }

@@ -55,8 +55,16 @@ pub data Line { number: Int, text: Text, entry: Entry }
 
 // Leaves out the lines that are blank or only have a comment.
 pub fn parse(source: Str) -> List<Line> {
+  // No two have the same number.
+  claim if succeeds {
+    every number: Int { result.count(line => line.number == number) <= 1 }
+  }
+
   var lines = List<Line>()
   for index, whole in source.trim_prefix("\u{feff}").lines() {
+    invariant every line in lines { line.number <= index }
+    invariant every number: Int { lines.count(line => line.number == number) <= 1 }
+
     text = whole.cut('#').0.trim()
     if text.is_empty() { continue }
     entry = parse_entry(text) catch e { fail Mistake { line: index + 1, message: e.message } }

@@ -23,7 +23,7 @@ fn only(study: Study, lines: Set<Int>) -> Study {
     if quantity.figure is some(figure) and not lines.has(figure.line) { quantity.figure = none }
   }
 
-  Study { quantities, equations: study.equations.filter(equation => lines.has(equation.line)) }
+  Study.new(quantities, study.equations.filter(equation => lines.has(equation.line)))
 }
 
 test "a conflict stands by itself, and falls without any one line" (small: SmallStudy) {
