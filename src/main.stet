@@ -4,9 +4,10 @@
 import cli
 import io
 import system
+import ./audit
+import ./meaning
 import ./paper
 import ./report
-import ./verdict
 
 // Checks whether a study's rounded percentages and totals could all be true. It exits with 0 if
 // they could, 1 if they conflict, and 2 if the study can't be read. A study has lines like these:
@@ -41,6 +42,20 @@ fn complain(exit: Exit, message: Str) -> u8 {
 }
 
 fn main() -> u8 {
+  // The harm: exit code 1 never accuses a file whose statements could all be true.
+  claim if result == 1 {
+    any paper.read(_) returned file {
+      any accused: Set<Int> { not meaning.can_be_true(file.lines, accused) }
+    }
+  }
+
+  // Nor does exit code 0 pass a file whose statements can't be. `--help` reads no file.
+  claim result != 0 or (not paper.read called) or any paper.read(_) returned file {
+    every kept: Set<Int> { meaning.can_be_true(file.lines, kept) }
+  }
+
+  claim paper.read.calls.size <= 1
+
   options = cli.read<Options>("addsup") catch e { return cli.report(e) }
   text = read_source(options) catch e { return complain(:bad_input, "{e}") }
   source = text else return complain(:bad_input, "the study isn't UTF-8 text")
@@ -51,7 +66,7 @@ fn main() -> u8 {
     return complain(:bad_input, "there are no printed figures or relationships to check")
   }
 
-  answer = verdict.judge(written.study)
+  answer = audit.examine(written)
   io.write_stdout(report.describe(written, answer)) catch e {
     return complain(:output_lost, "the report is incomplete: {e}")
   }

@@ -120,5 +120,5 @@ test "a damaged study gets a report or a mistake" (position: u16, new_byte: Asci
   index = Int(position) % input.size
   if new_byte is some(byte) { input[index] = byte } else { _ = input.remove(index) }
   written = paper.read(input.utf8_lossy()) catch _ { return }
-  expect report.describe(written, verdict.judge(written.study)).starts_with("Con")
+  expect report.describe(written, audit.examine(written)).starts_with("Con")
 }

@@ -1,7 +1,7 @@
 // Turns the lines of a file into a study, and keeps the names and words that a report needs.
 import ./meaning { World }
 import ./relationships
-import ./study { Equation, Point, Study }
+import ./study { Equation, Point, Study, Values }
 import ./symbols { Label, Symbols }
 import ./syntax { Entry, Line, Operand, Relationship }
 import ./ticks { Ticks }
@@ -34,6 +34,11 @@ pub type Paper {
       }
     }
   }
+
+// What the values give each name, in the file's own units.
+pub spec fn Paper.world_of(self, values: Values) -> World {
+  symbols.world_at(values.point(), @labels, @ticks)
+}
 
 pub fn Paper.text_of(self, line: Int) -> Str { @texts.get(line) else panic("the line is blank") }
 
