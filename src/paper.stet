@@ -18,6 +18,7 @@ pub type Paper {
   // The labels that each relationship's line names.
   pub readonly mentions: Map<Int, List<Size>>,
 }
+  claim symbols.have_own_names(@labels)
   // The study has the file's statements, and no others.
   claim every number: Int {
     @study.has_statement_on(number) == meaning.has_statement_on(number, @lines)

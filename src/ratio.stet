@@ -10,6 +10,10 @@ pub spec fn Ratio.equals(self, other: Ratio) -> Bool {
     and @numerator * other.denominator == other.numerator * @denominator
 }
 
+pub spec fn Ratio.is_below(self, other: Ratio) -> Bool {
+  @numerator * other.denominator < other.numerator * @denominator
+}
+
 pub spec fn Ratio.whole(number: Int) -> Ratio { Ratio { numerator: number, denominator: 1 } }
 
 pub spec fn Ratio.negated(self) -> Ratio { Ratio { ..self, numerator: -@numerator } }
@@ -40,6 +44,14 @@ pub proof fn equals_compare_alike(a: Ratio, b: Ratio, number: Int) {
   require a.equals(b)
   claim (number * a.denominator < a.numerator) == (number * b.denominator < b.numerator)
   claim (number * a.denominator == a.numerator) == (number * b.denominator == b.numerator)
+}
+
+pub proof fn equals_are_ordered_alike(a: Ratio, b: Ratio, x: Ratio) {
+  require a.equals(b), x.denominator > 0
+  claim a.is_below(x) == b.is_below(x) and x.is_below(a) == x.is_below(b)
+
+  spec factor = Ratio.whole(x.denominator)
+  equals_compare_alike(a.times(factor), b.times(factor), x.numerator)
 }
 
 // Whether this is `numerator / denominator`.

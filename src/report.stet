@@ -1,11 +1,13 @@
 // Puts a verdict into words.
 import unicode
 import ./interval { End, Interval }
-import ./numeral { exact_text, power_of_ten }
+import ./numeral { exact_text, number_in, power_of_ten }
 import ./paper { Paper }
+import ./ratio { Ratio }
 import ./study { Quantity, Values }
 import ./symbols { Label }
 import ./syntax
+import ./ticks { Ticks }
 import ./verdict { Verdict }
 
 pub fn describe(paper: Paper, verdict: Verdict) -> Text {
@@ -15,21 +17,47 @@ pub fn describe(paper: Paper, verdict: Verdict) -> Text {
   }
 }
 
-fn describe_values(paper: Paper, values: Values) -> Text {
+// A row of the table of values. `after_value` has the unit, and a decimal that's near a fraction.
+data Offer { name: Text, printed: Text, value: Text, after_value: Text }
+
+fn offers(paper: Paper, values: Values) -> List<Offer> {
+  require values.denominator.sign() > 0
+
+  // Each figure has a row, in which a reader would see exactly the value that was checked.
+  claim every label in paper.labels {
+    if label.role is :figure(_) {
+      any offer in result { offer.name == label.name }
+    }
+  }
+
+  claim every offer in result {
+    numeral.spells(offer.value, paper.world_of(values).named(offer.name))
+  }
+
   denominator = values.denominator.mul(power_of_ten(paper.ticks.places))
-  var rows: List<List<Text>> = [["figure", "printed", "could be"]]
+  var rows = List<Offer>()
   for at, label in paper.labels {
     :figure(declaration) = label.role else continue
     suffix = declaration.kind.unit.suffix
     printed = declaration.rounded.map(it => "{it.value.text()}{suffix}") else "?"
-    exact = exact_text(values.numerators[at], denominator)
-    var shown = "{exact}{suffix}"
-    if exact.has('/') {
+    value = exact_text(values.numerators[at], denominator)
+    var after_value: Text = suffix
+    if value.has('/') {
       nearby = numeral.rounded(values.numerators[at], denominator, paper.ticks.places + 3)
-      shown.add(" (about {nearby.text()}{suffix})")
+      after_value.add(" (about {nearby.text()}{suffix})")
     }
 
-    rows.push([label.name, printed, shown])
+    prove paper.world_of(values).names.find(label.name) == at
+    rows.push(Offer { name: label.name, printed, value, after_value })
+  }
+
+  rows
+}
+
+fn describe_values(paper: Paper, values: Values) -> Text {
+  var rows: List<List<Text>> = [["figure", "printed", "could be"]]
+  for offer in take offers(paper, values) {
+    rows.push([offer.name, offer.printed, offer.value + offer.after_value])
   }
 
   heading = "Consistent: these statements can all be true.\n"
@@ -76,22 +104,65 @@ fn describe_given(paper: Paper, lines: Set<Int>, at: Size) -> Text? {
 }
 
 fn describe_range(paper: Paper, label: Label, range: Interval) -> Text {
-  var text = copy label.name
-  if range.low is some(low) {
-    text = "{describe_end(paper, label, low)} {comparison(low)} {text}"
-  }
-
-  if range.high is some(high) {
-    text.add(" {comparison(high)} {describe_end(paper, label, high)}")
-  }
-
-  text
+  Inequality { low, high } = Inequality.of(range, paper.ticks)
+  suffix = label.unit().suffix
+  before = low.map(it => "{it.number}{suffix} {it.comparison} ") else ""
+  after = high.map(it => " {it.comparison} {it.number}{suffix}") else ""
+  "{before}{label.name}{after}"
 }
 
-fn describe_end(paper: Paper, label: Label, end: End) -> Text {
-  "{exact_text(end.at, power_of_ten(paper.ticks.places))}{label.unit().suffix}"
+// The words on each side of the name in "41.5 <= yes < 42.5".
+data Inequality { low: Bound?, high: Bound? }
+data Bound { number: Text, comparison: Text }
+
+spec fn compares(a: Ratio, comparison: [u8], b: Ratio) -> Bool {
+  (comparison == "<" and a.is_below(b)) or (comparison == "<=" and not b.is_below(a))
 }
 
-fn comparison(end: End) -> Str {
-  if end.is_open { "<" } else { "<=" }
+spec fn Inequality.is_true_of(self, x: Ratio) -> Bool {
+  (if @low is some(low) {
+    number_in(low.number) is some(end) and compares(end, low.comparison, x)
+  } else {
+    true
+  })
+    and if @high is some(high) {
+      number_in(high.number) is some(end) and compares(x, high.comparison, end)
+    } else {
+      true
+    }
+}
+
+fn Inequality.of(range: Interval, ticks: Ticks) -> Inequality {
+  // As a reader would take it, it's true of the values in the range, and of no others.
+  claim every x: Ratio {
+    if x.denominator > 0 { result.is_true_of(x) == range.has(ticks.count(x)) }
+  }
+
+  Inequality {
+    low: range.low.map(end => Bound.of(end, ticks)),
+    high: range.high.map(end => Bound.of(end, ticks)),
+  }
+}
+
+fn Bound.of(end: End, ticks: Ticks) -> Bound {
+  claim every x: Ratio {
+    if x.denominator > 0 {
+      number_in(result.number) is some(shown)
+        and compares(shown, result.comparison, x) == end.is_below(ticks.count(x))
+        and compares(x, result.comparison, shown) == end.is_above(ticks.count(x))
+    }
+  }
+
+  number = exact_text(end.at, power_of_ten(ticks.places))
+  spec exact = Ratio { numerator: end.at.value(), denominator: ticks.per_unit() }
+  spec written = number_in(number) else exact
+  prove every x: Ratio {
+    if x.denominator > 0 {
+      written.is_below(x) == exact.is_below(x) and x.is_below(written) == x.is_below(exact)
+    }
+  } by {
+    ratio.equals_are_ordered_alike(written, exact, x)
+  }
+
+  Bound { number, comparison: if end.is_open { "<" } else { "<=" } }
 }

@@ -14,6 +14,12 @@ pub fn Label.unit(self) -> Unit {
   if @role is :figure(declaration) { declaration.kind.unit } else { :plain }
 }
 
+pub spec fn have_own_names(labels: [Label]) -> Bool {
+  every at, label in labels {
+    every earlier in labels[..at] { earlier.name != label.name }
+  }
+}
+
 pub type Symbols {
   pub readonly ticks: Ticks,
   pub readonly quantities: List<Quantity> = [],
