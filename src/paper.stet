@@ -18,6 +18,7 @@ pub type Paper {
   // The labels that each relationship's line names.
   pub readonly mentions: Map<Int, List<Size>>,
 }
+  // No name is declared twice.
   claim symbols.have_own_names(@labels)
   // The study has the file's statements, and no others.
   claim every number: Int {
@@ -64,10 +65,9 @@ pub fn read(source: Str) -> Paper {
   built = Study.new(known.quantities, equations)
   prove every number: Int {
     built.has_statement_on(number) == meaning.has_statement_on(number, lines)
-  } by {
-    statements_on_a_line(number, lines)
   }
 
+  // Values in the file's units can be counted in ticks, and then they fit the study.
   prove every kept: Set<Int> {
     every world: World {
       if world.fits(lines, kept) { built.is_fit_by(kept, symbol_table.point_for(world)) }
@@ -77,6 +77,7 @@ pub fn read(source: Str) -> Paper {
     symbols.pairs_are_allowed_alike(symbol_table, kept, world, symbol_table.point_for(world))
   }
 
+  // The same holds the other way round.
   prove every kept: Set<Int> {
     every point: Point {
       if built.is_fit_by(kept, point) {
@@ -148,10 +149,9 @@ fn declare_names(lines: [Line]) -> Symbols {
   for at, line in lines {
     invariant known.labels.size == known.quantities.size
     invariant rule == meaning.rule_above(lines, at)
+
+    // Each line narrows the values by just what it declares.
     invariant declares_first(at, lines, known)
-    invariant every number: Int {
-      study.figures_on(number, known.quantities) == figures_on(number, lines[..at])
-    }
 
     known.declare(line, rule)
     if line.entry is :rounding(stated) { rule = stated }

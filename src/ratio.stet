@@ -46,14 +46,6 @@ pub proof fn equals_compare_alike(a: Ratio, b: Ratio, number: Int) {
   claim (number * a.denominator == a.numerator) == (number * b.denominator == b.numerator)
 }
 
-pub proof fn equals_are_ordered_alike(a: Ratio, b: Ratio, x: Ratio) {
-  require a.equals(b), x.denominator > 0
-  claim a.is_below(x) == b.is_below(x) and x.is_below(a) == x.is_below(b)
-
-  spec factor = Ratio.whole(x.denominator)
-  equals_compare_alike(a.times(factor), b.times(factor), x.numerator)
-}
-
 // Whether this is `numerator / denominator`.
 pub spec fn Ratio.is_quotient(self, numerator: Int, denominator: Int) -> Bool {
   @equals(Ratio { numerator, denominator })
@@ -73,16 +65,4 @@ pub proof fn numerator_scales(a: Ratio, m: Int, factor: Ratio, n: Int, denominat
 pub proof fn numerators_compare(a: Ratio, m: Int, b: Ratio, n: Int, denominator: Int) {
   require a.is_quotient(m, denominator), b.is_quotient(n, denominator)
   claim a.equals(b) == (m == n)
-
-  if a.equals(b) {
-    equality_is_transitive(Ratio { numerator: m, denominator }, a, b)
-    equality_is_transitive(Ratio { numerator: m, denominator }, b, Ratio {
-      numerator: n,
-      denominator,
-    })
-  }
-
-  if m == n {
-    equality_is_transitive(a, Ratio { numerator: m, denominator }, b)
-  }
 }

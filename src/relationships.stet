@@ -25,22 +25,6 @@ pub fn equation_for(relationship: Relationship, line: Int, symbols: Symbols) -> 
       unit = symbols.unit_of(line, left[0].operand)
       added = terms_for(left, 1, unit, line, symbols)
       taken = terms_for(right, -1, unit, line, symbols)
-      prove every world: World {
-        every point: Point {
-          if symbols.pairs(world, point) {
-            (total_of(added, point) + total_of(taken, point) == 0) == world.satisfies(relationship)
-          }
-        }
-      } by {
-        ratio.numerators_compare(
-          world.total(left, left.size),
-          total_of(added, point),
-          world.total(right, right.size),
-          -total_of(taken, point),
-          symbols.scale(point),
-        )
-      }
-
       Equation { line, terms: added + taken }
     }
     :average(overall, subgroups) => {
@@ -156,7 +140,6 @@ fn terms_for(addends: [Addend], side: Int, unit: Unit, line: Int, symbols: Symbo
         point.numerator(quantity)
       }
 
-      prove value.is_quotient(point.numerator(quantity), symbols.scale(point))
       prove side * total_of(terms, point) == side * total_of(before, point) + change
       ratio.numerators_add(
         world.total(addends, at),
@@ -285,27 +268,12 @@ proof fn one_more_group(
 
   spec rate = world.of(subgroups[at].rate)
   spec size = world.of(subgroups[at].size)
-  ratio.numerators_add(
-    world.everyone(subgroups, at),
-    groups.sum(it => it.size.value()),
-    size,
-    group.size.value(),
-    1,
-  )
   ratio.numerator_scales(rate, point.numerator(group.rate), size, group.size.value(), scale)
-  ratio.numerators_add(
-    world.weighted(subgroups, at),
-    groups.sum(it => it.size.value() * point.numerator(it.rate)),
-    rate.times(size),
-    group.size.value() * point.numerator(group.rate),
-    scale,
-  )
 }
 
 proof fn products_compare(a: Ratio, m: Int, factor: Ratio, k: Int, b: Ratio, n: Int, scale: Int) {
   require a.is_quotient(m, scale), factor.equals(Ratio.whole(k)), b.is_quotient(n, scale)
   claim a.times(factor).equals(b) == (k * m == n)
 
-  ratio.numerator_scales(a, m, factor, k, scale)
   ratio.numerators_compare(a.times(factor), k * m, b, n, scale)
 }

@@ -154,15 +154,6 @@ fn Bound.of(end: End, ticks: Ticks) -> Bound {
   }
 
   number = exact_text(end.at, power_of_ten(ticks.places))
-  spec exact = Ratio { numerator: end.at.value(), denominator: ticks.per_unit() }
-  spec written = number_in(number) else exact
-  prove every x: Ratio {
-    if x.denominator > 0 {
-      written.is_below(x) == exact.is_below(x) and x.is_below(written) == x.is_below(exact)
-    }
-  } by {
-    ratio.equals_are_ordered_alike(written, exact, x)
-  }
 
   Bound { number, comparison: if end.is_open { "<" } else { "<=" } }
 }

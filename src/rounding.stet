@@ -97,7 +97,6 @@ pub proof fn equals_round_alike(a: Ratio, b: Ratio, steps: Int, rule: Round) {
   claim big.is_rounded_quotient(steps, a.numerator, a.denominator, rule)
     == big.is_rounded_quotient(steps, b.numerator, b.denominator, rule)
 
-  ratio.equals_compare_alike(a, b, 0)
   ratio.equals_compare_alike(a, b, steps - 1)
   ratio.equals_compare_alike(a, b, steps)
   ratio.equals_compare_alike(a, b, steps + 1)

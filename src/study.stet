@@ -167,7 +167,6 @@ pub proof fn equals_are_allowed_alike(quantity: Quantity, lines: Set<Int>, a: Ra
   if quantity.limits.high is some(end) { ratio.equals_compare_alike(a, b, end.at.value()) }
   if quantity.figure is some(Figure { printed, .. }) {
     spec step = Ratio.whole(2 * printed.half_step.value())
-    prove a.over(step).equals(b.over(step))
     rounding.equals_round_alike(a.over(step), b.over(step), printed.steps.value(), printed.rule)
   }
 }

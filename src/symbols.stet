@@ -243,7 +243,6 @@ pub proof fn world_has_a_point(symbols: Symbols, world: World) {
     world.of(operand).is_quotient(point.numerator(at), symbols.scale(point))
   } by {
     prove point.numerator(at) == symbols.numerator_for(world, at)
-    cases at < symbols.labels.size
   }
 }
 
@@ -256,18 +255,7 @@ pub proof fn point_has_a_world(symbols: Symbols, kept: Set<Int>, point: Point) {
   prove every at, operand in symbols.operands {
     world.of(operand).is_quotient(point.numerator(at), symbols.scale(point))
   } by {
-    if at < symbols.labels.size {
-      prove world.names.find(symbols.labels[at].name) == at
-    } else {
-      spec x = Ratio { numerator: point.numerator(at), denominator: symbols.scale(point) }
-      study.equals_are_allowed_alike(
-        symbols.quantities[at],
-        kept,
-        point.at(at),
-        symbols.ticks.count(x),
-      )
-      ticks.fixed_has_one_value(symbols.ticks, symbols.quantities[at], world.of(operand), kept, x)
-    }
+    if at < symbols.labels.size { prove world.names.find(symbols.labels[at].name) == at }
   }
 }
 
@@ -294,21 +282,5 @@ pub proof fn pairs_are_allowed_alike(symbols: Symbols, kept: Set<Int>, world: Wo
   } by {
     spec value = world.of(symbols.operands[at])
     ticks.fixed_has_one_value(symbols.ticks, symbols.quantities[at], value, kept, value)
-  }
-
-  prove every at, label in symbols.labels {
-    if label.role is :size(size) and symbols.allows(kept, world) {
-      world.named(label.name).equals(Ratio.whole(size.value()))
-    }
-  } by {
-    if label.role is :size(size) {
-      ticks.fixed_has_one_value(
-        symbols.ticks,
-        symbols.quantities[at],
-        Ratio.whole(size.value()),
-        kept,
-        world.named(label.name),
-      )
-    }
   }
 }

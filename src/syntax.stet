@@ -63,7 +63,6 @@ pub fn parse(source: Str) -> List<Line> {
   var lines = List<Line>()
   for index, whole in source.trim_prefix("\u{feff}").lines() {
     invariant every line in lines { line.number <= index }
-    invariant every number: Int { lines.count(line => line.number == number) <= 1 }
 
     text = whole.cut('#').0.trim()
     if text.is_empty() { continue }

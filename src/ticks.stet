@@ -146,15 +146,12 @@ proof fn ticks_round_alike(ticks: Ticks, x: Ratio, rounded: Rounded, printed: Pr
     )
   }
 
-  spec found = meaning.Steps { count: printed.steps.value() }
-  prove Ratio.whole(found.count).times(size).equals(rounded.value.value())
   spec in_ticks = Ratio {
     numerator: x.numerator * ticks.per_unit(),
     denominator: x.denominator * step,
   }
 
   prove size.numerator > 0
-  prove x.over(size).equals(in_ticks)
   rounding.equals_round_alike(x.over(size), in_ticks, printed.steps.value(), printed.rule)
 }
 
@@ -174,9 +171,6 @@ proof fn count_is_unique(
   // Each side is multiplied by `per_unit`, to make it a number of ticks.
   spec scale = step * size.denominator * value.denominator
   prove count * size.numerator * value.denominator * per_unit == count * scale
-  prove value.numerator * size.denominator * per_unit == steps * scale
-  prove scale > 0
-  prove (count * scale == steps * scale) == (count == steps)
 }
 
 pub proof fn fixed_has_one_value(
