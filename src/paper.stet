@@ -169,7 +169,7 @@ fn add_numbers(edit known: Symbols, lines: [Line]) {
 
   for line in lines {
     :relationship(relationship) = line.entry else continue
-    for operand in operands(relationship) {
+    for operand in amounts(relationship) {
       if operand is :literal(literal) { known.add_number(literal) }
     }
   }
@@ -232,5 +232,14 @@ fn operands(relationship: Relationship) -> List<Operand> {
     :sum(left, right) => (left + right).map(addend => addend.operand)
     :average(overall, subgroups) => [overall] + subgroups.flat_map(it => [it.rate, it.size])
     :portion(part, rate, size) => [part, rate, size]
+  }
+}
+
+// Leaves out the sizes, which become weights and so need no quantity.
+fn amounts(relationship: Relationship) -> List<Operand> {
+  match relationship {
+    :sum(_, _) => operands(relationship)
+    :average(overall, subgroups) => [overall] + subgroups.map(it => it.rate)
+    :portion(part, rate, _) => [part, rate]
   }
 }
