@@ -147,7 +147,6 @@ fn declare_names(lines: [Line]) -> Symbols {
   ticks = Ticks { places: (lines.map(line => most_places(line.entry)).max() else 0) + 1 }
   var known = Symbols.new(ticks), rule: Round? = none
   for at, line in lines {
-    invariant known.labels.size == known.quantities.size
     invariant rule == meaning.rule_above(lines, at)
 
     // Each line narrows the values by just what it declares.

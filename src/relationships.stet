@@ -112,6 +112,7 @@ fn terms_for(addends: [Addend], side: Int, unit: Unit, line: Int, symbols: Symbo
 
   var terms = List<Term>()
   for at, addend in addends {
+    // The terms so far have the value of the addends so far, apart from the side's sign.
     invariant every world: World {
       every point: Point {
         if symbols.pairs(world, point) {
