@@ -25,6 +25,24 @@ test "values are shown exactly, as fractions if need be" with scenarios {
   ]))
 }
 
+test "printed values that fit are kept, even beside a figure that wasn't printed" with scenarios {
+  study = [
+    "rounding half-up",
+    "percent a = 30%",
+    "percent b = 45%",
+    "percent other = ?",
+    "a + b + other = 100%",
+  ]
+  with_tool(() => expect_report(study, 0, [
+    "Consistent: these statements can all be true.",
+    "",
+    "figure  printed  could be",
+    "a       30%      30%",
+    "b       45%      45%",
+    "other   ?        25%",
+  ]))
+}
+
 test "a conflict shows its ranges and sizes, and nothing else" with scenarios {
   study = [
     "rounding half-even",
