@@ -86,6 +86,16 @@ pub spec fn Study.agrees(self, lines: Set<Int>) -> Bool {
   any point: Point { @is_fit_by(lines, point) }
 }
 
+// Whether each printed figure has exactly its printed value, as if nothing had been rounded.
+pub spec fn Study.is_as_printed(self, point: Point) -> Bool {
+  every at, quantity in @quantities {
+    if quantity.figure is some(Figure { printed, .. }) {
+      point.numerator(at)
+        == printed.steps.value() * 2 * printed.half_step.value() * point.denominator
+    }
+  }
+}
+
 pub spec fn Quantity.is_printed_on(self, line: Int) -> Bool {
   @figure is some(figure) and figure.line == line
 }

@@ -27,6 +27,13 @@ pub fn judge(study: Study) -> Verdict {
   // The harm: a study whose figures could all be true is never accused.
   claim if study.agrees(study.lines()) { result is :consistent(_) }
 
+  // Nor is rounding offered as the explanation for figures that fit without it.
+  claim every point: Point {
+    if study.is_fit_by(study.lines(), point) and study.is_as_printed(point) {
+      result is :consistent(values) and study.is_as_printed(values.point())
+    }
+  }
+
   var solver = Solver.new(study)
   match take decide(edit solver, study, study.lines()) {
     :consistent(values) => :consistent(values)

@@ -88,17 +88,35 @@ class Study:
     def exact(self, word):
         return Fraction(self.sizes.get(word, word))
 
-    def is_fit_by(self, values):
-        for name, kind in self.kinds.items():
-            low, high = LIMITS[kind]
-            if (low is not None and values[name] < low) or (high is not None and values[name] > high):
+    def is_within_limits(self, values):
+        for name, value in values.items():
+            low, high = LIMITS[self.kinds[name]]
+            if (low is not None and value < low) or (high is not None and value > high):
                 return False
-        return all(
+        return True
+
+    def is_fit_by(self, values):
+        return self.is_within_limits(values) and all(
             rounded(values[it.name], it.step, it.rule) == it.value
             if isinstance(it, Figure)
             else sum(weight * (values[name] if name else 1) for name, weight in it.items()) == 0
             for it in self.statements.values()
         )
+
+    def agrees_as_printed(self):
+        """Says whether the study could be true if none of its figures had been rounded."""
+        statements = self.statements.values()
+        printed = {it.name: Fraction(it.value) for it in statements if isinstance(it, Figure)}
+        forms = [
+            {
+                **{name: weight for name, weight in it.items() if name not in printed},
+                None: it.get(None, 0) + sum(it[name] * printed[name] for name in it.keys() & printed),
+            }
+            for it in statements
+            if not isinstance(it, Figure)
+        ]
+        unknown = {name: kind for name, kind in self.kinds.items() if name not in printed}
+        return self.is_within_limits(printed) and agree(unknown, forms)
 
 
 def agree(kinds, statements):
@@ -188,9 +206,8 @@ def check_values(study, report):
         values[name] = Fraction(found[1])
 
     assert study.is_fit_by(values), "the values don't fit"
-    as_printed = {name: Fraction(value) for name, value in printed.items()}
-    if len(printed) == len(values) and values != as_printed:
-        assert not study.is_fit_by(as_printed), "the printed values fit, and weren't offered"
+    if any(values[name] != value for name, value in printed.items()):
+        assert not study.agrees_as_printed(), "the printed values fit, and weren't offered"
 
 
 def read_range(text, name, unit):
