@@ -22,5 +22,4 @@
 - A figure has to be a multiple of its step.
 - -0.0 is read as 0.0, so it doesn't say that the value was negative.
 - A subgroup may be empty, but an average whose subgroups are all empty is refused.
-- If the printed values fit as they are, they're the ones offered.
 - "Taken as given" lists the sizes and limits that a conflict may rely on. Unlike its statements, they needn't all be needed.

@@ -27,7 +27,7 @@ pub type Solver {
   unchecked: SortedSet<Size> = SortedSet.new(),
 }
 
-// Starts from the values as they were printed, so those are what's offered if they fit.
+// Starts from the values as they were printed, which are seldom far from ones that fit.
 pub fn Solver.new(study: Study) -> Solver {
   first_total = study.quantities.size
   count = first_total + study.equations.size

@@ -4,7 +4,7 @@
 // Everything is counted in *ticks*, a unit so small that each printed number and each rounding
 // boundary is a whole number of them. The unrounded values may be any fractions of a tick.
 import big { Integer }
-import ./interval { Interval }
+import ./interval { End, Interval }
 import ./rounding { Printed }
 import ./ratio { Ratio }
 
@@ -88,11 +88,14 @@ pub spec fn Study.agrees(self, lines: Set<Int>) -> Bool {
 
 // Whether each printed figure has exactly its printed value, as if nothing had been rounded.
 pub spec fn Study.is_as_printed(self, point: Point) -> Bool {
-  every at, quantity in @quantities {
-    if quantity.figure is some(Figure { printed, .. }) {
-      point.numerator(at)
-        == printed.steps.value() * 2 * printed.half_step.value() * point.denominator
-    }
+  every at, quantity in @quantities { quantity.is_as_printed(point.at(at)) }
+}
+
+pub spec fn Quantity.is_as_printed(self, x: Ratio) -> Bool {
+  if @figure is some(Figure { printed, .. }) {
+    x.numerator == printed.steps.value() * 2 * printed.half_step.value() * x.denominator
+  } else {
+    true
   }
 }
 
@@ -135,6 +138,30 @@ pub fn Quantity.range(self, lines: Set<Int>) -> Interval {
   } else {
     @limits
   }
+}
+
+// Returns the study as it would be if none of its figures had been rounded.
+pub fn Study.unrounded(self) -> Study {
+  claim every lines: Set<Int> {
+    every point: Point {
+      result.is_fit_by(lines, point) == (@is_fit_by(lines, point) and @is_as_printed(point))
+    }
+  }
+
+  Study.new(@quantities.map(quantity => quantity.unrounded()), copy @equations)
+}
+
+fn Quantity.unrounded(self) -> Quantity {
+  claim result.figure == @figure
+  claim every x: Ratio {
+    if x.denominator > 0 {
+      result.limits.has(x) == (@limits.has(x) and @is_as_printed(x))
+    }
+  }
+
+  figure = @figure else return copy self
+  end = End { at: figure.printed.value() }
+  Quantity { limits: @limits.intersection(Interval { low: end, high: end }), figure }
 }
 
 // Returns whether the values are within the limits, and make the statements on these lines true.

@@ -34,7 +34,13 @@ pub fn judge(study: Study) -> Verdict {
     }
   }
 
-  var solver = Solver.new(study)
+  unrounded = study.unrounded()
+  var solver = Solver.new(unrounded)
+  if decide(edit solver, unrounded, study.lines()) is :consistent(values) {
+    return :consistent(values)
+  }
+
+  solver = Solver.new(study)
   match take decide(edit solver, study, study.lines()) {
     :consistent(values) => :consistent(values)
     :conflict(lines) => :conflict(minimize(edit solver, study, lines))

@@ -58,7 +58,9 @@ SHARES = "rounding half-up\npercent a = 60%\npercent b = {}%\na + b = 100%\n"
 TRUE, FALSE = SHARES.format(41), SHARES.format(60)
 BAD_VALUES, BAD_REFUTATION = "the solver's values don't fit", "the solver's refutation doesn't hold"
 
-# The first call is about the whole study. The next three each try its conflict without one line.
+# Each solver counts its own calls. One solver is asked once whether the figures fit unrounded.
+# The other's first call is about the whole study, and its next three each try the conflict
+# without one line.
 CASES = [
     (TRUE, "is one out", 1, BAD_VALUES),
     (TRUE, "accuses", 1, BAD_REFUTATION),
