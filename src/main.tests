@@ -25,6 +25,23 @@ test "values are shown exactly, as fractions if need be" with scenarios {
   ]))
 }
 
+test "the decimal beside a fraction rounds back too" with scenarios {
+  with_tool(() => {
+    expect_report(["rounding half-up", "percent a = 12%", "125000 = a of 1000001"], 0, [
+      "Consistent: these statements can all be true.",
+      "",
+      "figure  printed  could be",
+      "a       12%      12500000/1000001% (about 12.49999%)",
+    ])
+    expect_report(["rounding up", "percent a = 1%", "1 = a of 3000001"], 0, [
+      "Consistent: these statements can all be true.",
+      "",
+      "figure  printed  could be",
+      "a       1%       100/3000001% (about 0.00003%)",
+    ])
+  })
+}
+
 test "printed values that fit are kept, even beside a figure that wasn't printed" with scenarios {
   study = [
     "rounding half-up",
