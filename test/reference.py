@@ -191,7 +191,8 @@ def check_values(study, report):
     assert (heading, blank) == ("Consistent: these statements can all be true.", "")
     assert columns.split() == ["figure", "printed", "could", "be"]
 
-    printed = {it.name: it.value for it in study.statements.values() if isinstance(it, Figure)}
+    figures = {it.name: it for it in study.statements.values() if isinstance(it, Figure)}
+    printed = {name: figure.value for name, figure in figures.items()}
     values = {}
     for (name, kind), row in zip(study.kinds.items(), rows, strict=True):
         unit = SUFFIXES[kind]
@@ -204,6 +205,12 @@ def check_values(study, report):
         else:
             found = re.fullmatch(rf"({DECIMAL}){unit}", shown)
         values[name] = Fraction(found[1])
+
+        # A reader may check any number that's offered for a figure, exact or not.
+        for number in map(Fraction, found.groups()):
+            assert study.is_within_limits({name: number}), row
+            if figure := figures.get(name):
+                assert rounded(number, figure.step, figure.rule) == figure.value, f"{row} doesn't round back"
 
     assert study.is_fit_by(values), "the values don't fit"
     if any(values[name] != value for name, value in printed.items()):
