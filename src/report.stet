@@ -1,7 +1,8 @@
 // Puts a verdict into words.
+import big { Integer }
 import unicode
 import ./interval { End, Interval }
-import ./numeral { exact_text, number_in, power_of_ten }
+import ./numeral { Numeral, exact_text, number_in, power_of_ten }
 import ./paper { Paper }
 import ./ratio { Ratio }
 import ./study { Quantity, Values }
@@ -35,6 +36,7 @@ fn offers(paper: Paper, values: Values) -> List<Offer> {
   }
 
   denominator = values.denominator.mul(power_of_ten(paper.ticks.places))
+  lines = paper.study.lines()
   var rows = List<Offer>()
   for at, label in paper.labels {
     :figure(declaration) = label.role else continue
@@ -43,7 +45,8 @@ fn offers(paper: Paper, values: Values) -> List<Offer> {
     value = exact_text(values.numerators[at], denominator)
     var after_value: Text = suffix
     if value.has('/') {
-      nearby = numeral.rounded(values.numerators[at], denominator, paper.ticks.places + 3)
+      range = paper.study.quantities[at].range(lines)
+      nearby = decimal_within(range, paper.ticks, values.numerators[at], denominator)
       after_value.add(" (about {nearby.text()}{suffix})")
     }
 
@@ -52,6 +55,22 @@ fn offers(paper: Paper, values: Values) -> List<Offer> {
   }
 
   rows
+}
+
+// Rounds a fraction whose decimal never ends, keeping enough places for it to stay in its range.
+// There are always enough, since such a fraction can't be on one of the range's ends.
+fn decimal_within(
+  range: Interval,
+  ticks: Ticks,
+  numerator: Integer,
+  denominator: Integer,
+) -> Numeral {
+  var extra_places: Size = 3
+  loop {
+    nearby = numeral.rounded(numerator, denominator, ticks.places + extra_places)
+    if range.contains(nearby.digits, power_of_ten(extra_places)) { return nearby }
+    extra_places += 1
+  }
 }
 
 fn describe_values(paper: Paper, values: Values) -> Text {
