@@ -132,6 +132,17 @@ test "a file that isn't understood gets no verdict" with scenarios {
   })
 }
 
+test "an unusual line break doesn't hide statements in a comment" with scenarios {
+  with_tool(() => {
+    impossible = "rounding half-up\npercent a = 60% # Table 1\rpercent b = 60%\ra + b = 100%\r"
+    expect run_command("", input: impossible)
+      == refusal("line 2: only LF or CR LF can end a line, but found U+000D")
+    honest = "rounding half-up\n# Table 2\u{2028}rounding down\npercent a = 12%\n1 = a of 8\n"
+    expect run_command("", input: honest)
+      == refusal("line 2: only LF or CR LF can end a line, but found U+2028")
+  })
+}
+
 test "a report that's lost isn't taken for a verdict" with scenarios {
   with_tool(() => {
     write_file("study", "1 = 1")
