@@ -158,3 +158,33 @@ test "any line reads back as it was written" (samples: List<SampleEntry>) {
 
   expect parse(source) == lines
 }
+
+// Unicode's line breaks, each of which some editor shows as the start of a new line.
+table Break           | text: Str {
+  lf                  | "\n"
+  cr_lf               | "\r\n"
+  cr                  | "\r"
+  vertical_tab        | "\u{b}"
+  form_feed           | "\u{c}"
+  next_line           | "\u{85}"
+  line_separator      | "\u{2028}"
+  paragraph_separator | "\u{2029}"
+}
+
+data SampleLine { sample: SampleEntry?, has_comment: Bool, ending: Break }
+
+test "a file is read as the lines that a reader sees, or not at all" (seen: List<SampleLine>) {
+  var source = ""
+  for line in seen {
+    if line.sample is some(sample) { source.add(written(sample.entry(), " ")) }
+    if line.has_comment { source.add("# Table 1") }
+    source.add(line.ending.text)
+  }
+
+  lines = parse(source) catch _ {
+    expect seen.any(line => line.ending is not (:lf | :cr_lf))
+    return
+  }
+
+  expect lines.map(line => line.entry) == seen.filter_map(line => line.sample?.entry())
+}
