@@ -15,6 +15,7 @@
 
 ## Other rules
 - A file with no printed figure and no relationship is refused, and isn't called consistent.
+- A line ends with LF or CR LF. Any other line break within it, such as a lone CR or U+2028, is refused, even in a comment.
 - Only the first mistake that's found in a file is reported.
 - A relationship may be above the names that it uses, but a printed figure has to be below a `rounding` line.
 - A `percent` or a `total` whose printed value is outside its limits is a conflict by itself, and not a mistake in the file.

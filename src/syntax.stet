@@ -64,6 +64,10 @@ pub fn parse(source: Str) -> List<Line> {
   for index, whole in source.trim_prefix("\u{feff}").lines() {
     invariant every line in lines { line.number <= index }
 
+    if line_break_in(whole.trim()) is some(code) {
+      fail Mistake { line: index + 1, message: "only LF or CR LF can end a line, but found {code}" }
+    }
+
     text = whole.cut('#').0.trim()
     if text.is_empty() { continue }
     entry = parse_entry(text) catch e { fail Mistake { line: index + 1, message: e.message } }
@@ -71,6 +75,17 @@ pub fn parse(source: Str) -> List<Line> {
   }
 
   lines
+}
+
+// Editors differ on whether these end a line, so what follows one might not be part of a comment.
+fn line_break_in(line: Str) -> Text? {
+  for char in line.chars {
+    if char is '\r' | '\u{b}' | '\u{c}' | '\u{85}' | '\u{2028}' | '\u{2029}' {
+      return "U+{Int(char).hex(4).upper_ascii()}"
+    }
+  }
+
+  none
 }
 
 const letters = ascii_set_where(c => c is 'a'..='z' | 'A'..='Z')
