@@ -109,6 +109,15 @@ test "a conflict names the limits that it may rely on" with scenarios {
   })
 }
 
+test "a figure with a step is dropped by changing its value to ?" with scenarios {
+  with_tool(() => expect_report(["rounding half-up", "total a = ? step 1000", "a = 1234"], 0, [
+    "Consistent: these statements can all be true.",
+    "",
+    "figure  printed  could be",
+    "a       ?        1234",
+  ]))
+}
+
 test "a study can come from standard input" with scenarios {
   with_tool(() => {
     expect run_command(each("", "-"), input: "size n = 3\n1 + 2 = n")
