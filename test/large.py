@@ -6,7 +6,7 @@ import random
 import time
 from fractions import Fraction
 
-from reference import Figure, Study, agree, check_values, read_conflict, run
+from reference import Study, agree, check_dropping, check_values, read_conflict, run
 
 rng = random.Random(1)
 
@@ -82,17 +82,6 @@ def survey(answer_count, breakdowns, places, slip):
     return lines
 
 
-def with_only(study, lines):
-    """Drops the other statements, in the way that the README says."""
-    texts = []
-    for line, text in study.texts.items():
-        if line in lines or line not in study.statements:
-            texts.append(text)
-        elif isinstance(study.statements[line], Figure):
-            texts.append(text.partition("=")[0] + "= ?")
-    return Study("\n".join(texts))
-
-
 def check_conflict(study, report):
     lines, named_kinds = read_conflict(study, report)
     assert not agree(named_kinds, [study.statements[line] for line in lines]), "it isn't a conflict"
@@ -104,8 +93,7 @@ def check_conflict(study, report):
     if len(lines) > 100 and "EVERY_LINE" not in os.environ:
         tried = lines[:3] + random.Random(2).sample(lines[3:-3], 30) + lines[-3:]
     for dropped in tried:
-        rest = with_only(study, set(lines) - {dropped})
-        check_values(rest, run(rest.source).stdout)
+        check_dropping(study, lines, dropped)
 
 
 scale = int(os.environ.get("SCALE", 1))

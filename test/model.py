@@ -8,7 +8,7 @@ from decimal import Decimal
 from fractions import Fraction
 
 from reference import LIMITS, RULES, Figure, Study
-from reference import agree, check_values, range_of, read_conflict, rounded, run
+from reference import agree, check_dropping, check_values, range_of, read_conflict, rounded, run
 
 
 # A constraint is (form, is_strict), and says that the form is above zero, or else at least zero.
@@ -167,6 +167,11 @@ def check_conflict(study, report):
 
     # The conflict has to stand with only those limits that the report names.
     assert not agree_by_both(named_kinds, conflict), "it isn't a conflict"
+
+    # A reviewer can see that for themselves, unless there'd be no statement left to check.
+    if len(lines) > 1:
+        for dropped in lines:
+            check_dropping(study, lines, dropped)
 
 
 count, exit_codes = int(os.environ.get("STUDIES", 1000)), {"small": Counter(), "larger": Counter()}

@@ -217,6 +217,22 @@ def check_values(study, report):
         assert not study.agrees_as_printed(), "the printed values fit, and weren't offered"
 
 
+def check_dropping(study, conflict, dropped):
+    """Keeps only the rest of a conflict, by editing the study in the way that the README says. The
+    program then has to find values that fit."""
+    kept, texts = set(conflict) - {dropped}, []
+    for line, text in study.texts.items():
+        if line in kept or line not in study.statements:
+            texts.append(text)
+        elif isinstance(study.statements[line], Figure):
+            texts.append(re.sub(r"= \S+", "= ?", text))
+
+    rest = Study("\n".join(texts))
+    result = run(rest.source)
+    assert result.returncode == 0, f"without line {dropped}: {result.stdout}{result.stderr}"
+    check_values(rest, result.stdout)
+
+
 def read_range(text, name, unit):
     found = re.fullmatch(rf"(?:({DECIMAL}){unit} (<=?) )?{name}(?: (<=?) ({DECIMAL}){unit})?", text)
     ends = [(found[1], found[2]), (found[4], found[3])]
