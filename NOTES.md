@@ -20,7 +20,7 @@
 - A relationship may be above the names that it uses, but a printed figure has to be below a `rounding` line.
 - A `percent` or a `total` whose printed value is outside its limits is a conflict by itself, and not a mistake in the file.
 - A percentage has to have its `%`, even in a `step`, and no other number may.
-- A figure has to be a multiple of its step.
+- A figure has to be a multiple of its step. A step after `?` is ignored.
 - -0.0 is read as 0.0, so it doesn't say that the value was negative.
 - A subgroup may be empty, but an average whose subgroups are all empty is refused.
 - "Taken as given" lists the sizes and limits that a conflict may rely on. Unlike its statements, they needn't all be needed.

@@ -118,15 +118,19 @@ fn parse_declaration(edit scanner: Scanner, keyword: Str) -> Entry {
     "expected rounding, size, percent, change, total or number, but found \"{keyword}\""
   )
   name = parse_name_and_equals(edit scanner)
-  if scanner.eat_token("?") { return :figure(Declaration { kind, name, rounded: none }) }
-  value = parse_amount(edit scanner, kind.unit)
+  value: Numeral? = if scanner.eat_token("?") {
+    none
+  } else {
+    parse_amount(edit scanner, kind.unit)
+  }
+
   step: Numeral? = if scanner.eat_keyword("step", name_bytes) {
     parse_amount(edit scanner, kind.unit)
   } else {
     none
   }
 
-  :figure(Declaration { kind, name, rounded: Rounded { value, step } })
+  :figure(Declaration { kind, name, rounded: value.map(it => Rounded { value: it, step }) })
 }
 
 pub fn rule_name(rule: Round) -> Text { rule.name.replace("_", "-") }
