@@ -49,12 +49,30 @@ fn main() -> u8 {
     }
   }
 
-  // Nor does exit code 0 pass a file whose statements can't be. `--help` reads no file.
-  claim result != 0 or (not paper.read called) or any paper.read(_) returned file {
+  // Nor does exit code 0 pass a file whose statements can't be, or one that wasn't read. Only
+  // `--help` and the like give it with no file.
+  claim result != 0 or cli.report called or any paper.read(_) returned file {
     every kept: Set<Int> { meaning.can_be_true(file.lines, kept) }
   }
 
+  // That file is the whole of the input, and the report is the one for its verdict.
   claim paper.read.calls.size <= 1
+  claim before paper.read(source) {
+    any io.Reader.read_all(_) returned contents { source.bytes == contents }
+  }
+
+  claim before io.write_stdout(printed) {
+    any paper.read(_) returned file {
+      any audit.examine(examined) returned verdict {
+        any report.describe(described, shown) returned words {
+          identical(examined, file)
+            and identical(described, file)
+            and identical(shown, verdict)
+            and printed == words
+        }
+      }
+    }
+  }
 
   options = cli.read<Options>("addsup") catch e { return cli.report(e) }
   text = read_source(options) catch e { return complain(:bad_input, "{e}") }
