@@ -5,6 +5,7 @@
 - **May a printed 0% stand for a value below zero?** Decided: no, for a share or a rate. That a percentage is from 0 to 100, and a total isn't negative, is taken as given even when the figure's printed value is dropped. There are other kinds of figure for values without those limits.
 - **Which way is "up" for a negative figure?** Decided: away from zero, as in a spreadsheet.
 - **What if a study has several conflicts?** Decided: one is reported. It's minimal, but it needn't be the smallest.
+- **How large a study has to be quick?** The spec gives no size. Decided: any study is accepted, and the program works until it has a verdict, however long that takes. README.md names the slow shapes. The alternative is to give up after a time, with an exit code of its own.
 
 ## Rules that must always hold
 1. No author is accused wrongly: if statements are reported as a conflict, no values at all fit them.
