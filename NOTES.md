@@ -1,11 +1,12 @@
 # Notes
 
 ## Open questions about the spec
-- **Is a subgroup size a statement that a conflict can drop?** Decided: no. An average with an unknown weight isn't linear. Sizes are taken as given, and a conflict names the ones that its relationships use, so that the reviewer can check them too.
-- **May a printed 0% stand for a value below zero?** Decided: no, for a share or a rate. That a percentage is from 0 to 100, and a total isn't negative, is taken as given even when the figure's printed value is dropped. There are other kinds of figure for values without those limits.
-- **Which way is "up" for a negative figure?** Decided: away from zero, as in a spreadsheet.
-- **What if a study has several conflicts?** Decided: one is reported. It's minimal, but it needn't be the smallest.
-- **How large a study has to be quick?** The spec gives no size. Decided: any study is accepted, and the program works until it has a verdict, however long that takes. README.md names the slow shapes. The alternative is to give up after a time, with an exit code of its own.
+None. The owner has settled these:
+- Sizes and limits are taken as given, so a conflict can't drop one. They hold even when a figure's printed value is dropped.
+- A printed 0% isn't below zero, for a share or a rate.
+- "Up" is away from zero.
+- A plain run reports one conflict. It's minimal, but it needn't be the smallest.
+- There's no limit on size or time.
 
 ## Rules that must always hold
 1. No author is accused wrongly: if statements are reported as a conflict, no values at all fit them.
@@ -13,15 +14,21 @@
 3. The values that are offered, exactly as they're shown, satisfy every relationship and round back to what was printed.
 4. A conflict is minimal: drop any one of its statements, and the rest agree.
 5. Every well-formed study gets a verdict, and a file that isn't understood gets none.
+6. Every correction works, and none is missed: with the other conflicts dropped, a value that's offered for a figure makes the study agree, and no other value for any figure of that conflict does.
+7. Every conflict that `--all` lists is real and minimal, no two share a statement, and without them the rest agree.
 
 ## Other rules
 - A file with no printed figure and no relationship is refused, and isn't called consistent.
 - A line ends with LF or CR LF. Any other line break within it, such as a lone CR or U+2028, is refused, even in a comment.
 - Only the first mistake that's found in a file is reported.
 - A relationship may be above the names that it uses, but a printed figure has to be below a `rounding` line.
-- A `percent` or a `total` whose printed value is outside its limits is a conflict by itself, and not a mistake in the file.
+- A `percent` or a `total` that no value within its limits rounds to is a conflict by itself, and not a mistake in the file.
 - A percentage has to have its `%`, even in a `step`, and no other number may.
 - A figure has to be a multiple of its step. A step after `?` is ignored.
 - -0.0 is read as 0.0, so it doesn't say that the value was negative.
 - A subgroup may be empty, but an average whose subgroups are all empty is refused.
 - "Taken as given" lists the sizes and limits that a conflict may rely on. Unlike its statements, they needn't all be needed.
+- `--all` changes only the report of a conflict. The same file always gives the same report.
+- A correction is written with the figure's decimal places, or its step's if that was written with more. Zero has no minus sign.
+- Limits apply to the unrounded value behind a correction. So under `rounding ceiling`, a `percent` with `step 30%` may be offered 120%.
+- With `--all`, a survey of 7,000 lines, with 40 questions that share only their sizes and a misprint in each, takes under 10 seconds.
