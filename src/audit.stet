@@ -1,4 +1,5 @@
 // The verdict on a file, with the rules in NOTES.md stated about the file's own lines.
+import ./findings { Finding }
 import ./meaning { can_be_true }
 import ./paper { Paper }
 import ./verdict { Verdict }
@@ -25,4 +26,9 @@ pub fn examine(paper: Paper) -> Verdict {
   }
 
   verdict.judge(paper.study)
+}
+
+// `first` is the conflict that `examine` found.
+pub fn find_all(paper: Paper, first: Set<Int>) -> List<Finding> {
+  findings.find_all(paper.study, first)
 }

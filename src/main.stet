@@ -1,4 +1,4 @@
-// addsup [FILE]
+// addsup [--all] [FILE]
 //
 // Reads a study's figures, and prints values that fit them or a minimal set of them that conflict.
 import cli
@@ -21,6 +21,7 @@ import ./report
 //     54 = men_rate of men
 data Options {
   file: cli.FileOrDash?,  // the study, or standard input if it's left out
+  all: Bool,              // report every separate conflict
 }
 
 Options is cli.Cli { file as "FILE" }
@@ -85,7 +86,13 @@ fn main() -> u8 {
   }
 
   answer = audit.examine(written)
-  io.write_stdout(report.describe(written, answer)) catch e {
+  output = if options.all and answer is :conflict(first) {
+    report.describe_all(written, audit.find_all(written, first))
+  } else {
+    report.describe(written, answer)
+  }
+
+  io.write_stdout(output) catch e {
     return complain(:output_lost, "the report is incomplete: {e}")
   }
 

@@ -5,9 +5,9 @@ fn with_tool(scene: fn()) { scenarios.run(main, autostart: false, scene) }
 
 fn file_of(lines: [Str]) -> Text { lines.join("\n") + "\n" }
 
-fn expect_report(study: [Str], exit_code: u8, printed: [Str]) {
+fn expect_report(study: [Str], exit_code: u8, printed: [Str], command: Str = "study") {
   write_file("study", file_of(study))
-  expect run_command("study") == CommandResult { exit_code, stdout: file_of(printed) }
+  expect run_command(command) == CommandResult { exit_code, stdout: file_of(printed) }
 }
 
 test "values are shown exactly, as fractions if need be" with scenarios {
@@ -176,4 +176,49 @@ test "a damaged study gets a report or a mistake" (position: u16, new_byte: Asci
   if new_byte is some(byte) { input[index] = byte } else { _ = input.remove(index) }
   written = paper.read(input.utf8_lossy()) catch _ { return }
   expect report.describe(written, audit.examine(written)).starts_with("Con")
+}
+
+fn expect_all(study: [Str], printed: [Str]) { expect_report(study, 1, printed, "--all study") }
+
+test "--all reports every conflict, in order of their lowest lines" with scenarios {
+  study = [
+    "rounding half-up",
+    "smoker + former + never = 100%",
+    "percent male = 48.2%",
+    "percent female = 52.8%",
+    "male + female = 100%",
+    "percent urban = 67%",
+    "percent rural = 33%",
+    "urban + rural = 100%",
+    "percent smoker = 21%",
+    "percent former = 13%",
+    "percent never = 48%",
+  ]
+  with_tool(() => expect_all(study, [
+    "Conflict: these 4 statements can't all be true. Drop any one, and the others can.",
+    "",
+    "line 2: smoker + former + never = 100%",
+    "line 9: percent smoker = 21%  (rounding half-up, so 20.5% <= smoker < 21.5%)",
+    "line 10: percent former = 13%  (rounding half-up, so 12.5% <= former < 13.5%)",
+    "line 11: percent never = 48%  (rounding half-up, so 47.5% <= never < 48.5%)",
+    "",
+    "Conflict: these 3 statements can't all be true. Drop any one, and the others can.",
+    "",
+    "line 3: percent male = 48.2%  (rounding half-up, so 48.15% <= male < 48.25%)",
+    "line 4: percent female = 52.8%  (rounding half-up, so 52.75% <= female < 52.85%)",
+    "line 5: male + female = 100%",
+    "",
+    "2 separate conflicts. Without their statements, the rest agree.",
+  ]))
+}
+
+test "--all changes nothing for a consistent study or a refused file" with scenarios {
+  with_tool(() => {
+    start = "rounding half-up\npercent a = 30%\npercent b = 45%\npercent other = ?\n"
+    consistent = "{start}a + b + other = 100%\n"
+    expect run_command("--all", input: consistent) == run_command("", input: consistent)
+    expect run_command("--all", input: consistent).exit_code == 0
+    refused = "rounding half-up\npercent a = 60%\npercent b = 60%\na + b = 100%\na + c = 100%\n"
+    expect run_command("--all", input: refused) == refusal("line 5: c isn't declared")
+  })
 }

@@ -1,6 +1,7 @@
 // Puts a verdict into words.
 import big { Integer }
 import unicode
+import ./findings { Finding }
 import ./interval { End, Interval }
 import ./numeral { Numeral, exact_text, number_in, power_of_ten }
 import ./paper { Paper }
@@ -16,6 +17,20 @@ pub fn describe(paper: Paper, verdict: Verdict) -> Text {
     :consistent(values) => describe_values(paper, values)
     :conflict(lines) => describe_conflict(paper, lines)
   }
+}
+
+pub fn describe_all(paper: Paper, findings: [Finding]) -> Text {
+  var text = ""
+  for finding in findings.sorted_by(it => it.conflict.keys().sorted()) {
+    text.add("{describe_conflict(paper, finding.conflict)}\n")
+  }
+
+  text
+    + if findings.size == 1 {
+      "1 conflict. Without its statements, the rest agree.\n"
+    } else {
+      "{findings.size} separate conflicts. Without their statements, the rest agree.\n"
+    }
 }
 
 // A row of the table of values. `after_value` has the unit, and a decimal that's near a fraction.

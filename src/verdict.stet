@@ -48,7 +48,7 @@ pub fn judge(study: Study) -> Verdict {
 }
 
 // Tries the conflict without each of its lines in turn, and drops those that it doesn't need.
-fn minimize(edit solver: Solver, study: Study, conflict: Set<Int>) -> Set<Int> {
+pub fn minimize(edit solver: Solver, study: Study, conflict: Set<Int>) -> Set<Int> {
   proved require not study.agrees(conflict)
   claim conflict.has_all(result) and not study.agrees(result)
   claim every dropped in result { agrees_without(study, result, dropped) }
@@ -78,7 +78,7 @@ fn minimize(edit solver: Solver, study: Study, conflict: Set<Int>) -> Set<Int> {
 }
 
 // Decides whether the statements on these lines agree. A conflict may have lines to spare.
-fn decide(edit solver: Solver, study: Study, lines: Set<Int>) -> Verdict {
+pub fn decide(edit solver: Solver, study: Study, lines: Set<Int>) -> Verdict {
   claim match result {
     :consistent(values) => study.is_fit_by(lines, values.point()) and study.agrees(lines)
     :conflict(used) => lines.has_all(used) and not study.agrees(used) and not study.agrees(lines)
