@@ -49,21 +49,66 @@ pub fn Solver.new(study: Study) -> Solver {
   solver
 }
 
-// Decides whether the statements on these lines agree. The study has to be the one given to `new`.
+// Decides whether the statements on these lines agree. The study has to have the equations of the
+// one given to `new`, but its quantities may have other ranges.
 pub fn Solver.propose(edit self, study: Study, lines: Set<Int>) -> Proposal {
   ranges = study.quantities.map(quantity => quantity.range(lines))
   if ranges.find_where(range => range.is_empty()) is some(at) {
     return :conflict(lines_behind(study, lines, [Size(at)]), :empty_range(at))
   }
 
+  @set_all_bounds(study, lines, ranges)
+  if @search() is some(stuck) { return @conflict(study, lines, stuck) }
+  :fit(@exact_values(ranges))
+}
+
+// The denominator is positive.
+pub data Fraction { numerator: Integer, denominator: Integer }
+
+// Returns how far the quantity can go in the direction of `sign`, or none if there's no end. If it
+// can only come close to a number, the result is short of that by too little to pass a whole tick.
+// The statements on these lines have to agree.
+pub fn Solver.furthest(
+  edit self,
+  study: Study,
+  lines: Set<Int>,
+  quantity: Size,
+  sign: Int,
+) -> Fraction? {
+  @set_all_bounds(study, lines, study.quantities.map(it => it.range(lines)))
+  if @search() is not none { panic("the statements don't agree") }
+
+  var is_stalled = false
+  while @mover(quantity, sign, is_stalled) is some((entering, direction)) {
+    stop = try @first_stop(entering, direction, none)
+    is_stalled = stop.gap == Nudged.zero()
+    @advance(entering, stop)
+  }
+
+  value = @values[quantity]
+  Fraction {
+    numerator: value.whole.mul_int(2).add_int(value.nudges.sign()),
+    denominator: @scale_of(quantity).mul_int(2),
+  }
+}
+
+// Returns a variable that isn't basic, and which way it has room to go, to move this one by `sign`.
+fn Solver.mover(self, variable: Size, sign: Int, is_stalled: Bool) -> (Size, Int)? {
+  if @tableau.row_of[variable] is some(at) {
+    row = @tableau.rows[at]
+    entering = try @best_helper(row, sign, is_stalled)
+    return (entering, sign * row.weight(entering).sign())
+  }
+
+  if @has_room(variable, sign) { (variable, sign) } else { none }
+}
+
+fn Solver.set_all_bounds(edit self, study: Study, lines: Set<Int>, ranges: [Interval]) {
   for at, range in ranges { @set_bounds(at, Bounds.of(range)) }
   for at, equation in study.equations {
     end: Nudged? = if lines.has(equation.line) { Nudged.zero() } else { none }
     @set_bounds(ranges.size + at, Bounds { low: end, high: end })
   }
-
-  if @search() is some(stuck) { return @conflict(study, lines, stuck) }
-  :fit(@exact_values(ranges))
 }
 
 fn Solver.set_bounds(edit self, variable: Size, take bounds: Bounds) {
@@ -105,25 +150,33 @@ fn Solver.repair(edit self, variable: Size) -> Stuck? {
   while @tableau.row_of[variable] is some(at) {
     row = @tableau.rows[at]
     correction = @bounds[variable].correction(@values[variable], row.scale) else break
-
-    // The largest weight tends to get there in the fewest steps. But only steps that go nowhere
-    // can form a circle, so after one of those, Bland's rule takes the lowest variable.
-    helpers = @helpers(row, correction.sign)
-    choice = if is_stalled { helpers.min() } else { heaviest(row, helpers) }
+    choice = @best_helper(row, correction.sign, is_stalled)
     entering = choice else return Stuck { row: at, sign: correction.sign }
 
     weight = row.weight(entering)
     goal = @stop_at(variable, correction.target, weight.mul_int(correction.sign * weight.sign()))
-    stop = @first_stop(entering, correction.sign * weight.sign(), goal)
+    first = @first_stop(entering, correction.sign * weight.sign(), goal)
+    stop = first else panic("the goal is a stop")
     is_stalled = stop.gap == Nudged.zero()
-    if @tableau.row_of[stop.variable] is some(blocking) {
-      @pivot(blocking, entering, stop.bound)
-    } else {
-      @move(entering, stop.bound)
-    }
+    @advance(entering, stop)
   }
 
   none
+}
+
+// The largest weight tends to get there in the fewest steps. But only steps that go nowhere can
+// form a circle, so after one of those, Bland's rule takes the lowest variable.
+fn Solver.best_helper(self, row: Row, sign: Int, is_stalled: Bool) -> Size? {
+  helpers = @helpers(row, sign)
+  if is_stalled { helpers.min() } else { heaviest(row, helpers) }
+}
+
+fn Solver.advance(edit self, entering: Size, stop: Stop) {
+  if @tableau.row_of[stop.variable] is some(blocking) {
+    @pivot(blocking, entering, stop.bound)
+  } else {
+    @move(entering, stop.bound)
+  }
 }
 
 fn heaviest(row: Row, variables: [Size]) -> Size? {
@@ -157,7 +210,7 @@ fn Stop.comes_before(self, other: Stop) -> Bool {
 }
 
 // Returns the first bound that's met as `entering` moves by `sign`, which is `goal` at the latest.
-fn Solver.first_stop(self, entering: Size, sign: Int, take goal: Stop) -> Stop {
+fn Solver.first_stop(self, entering: Size, sign: Int, take goal: Stop?) -> Stop? {
   var velocities: List<(Size, Integer)> = [(entering, Integer.from_int(sign))]
   for at in @tableau.columns[entering] {
     row = @tableau.rows[at]
@@ -169,7 +222,8 @@ fn Solver.first_stop(self, entering: Size, sign: Int, take goal: Stop) -> Stop {
     bound = @bounds[variable].end_toward(velocity.sign()) else continue
     stop = @stop_at(variable, bound, velocity)
     is_already_past = stop.gap.is_below(Nudged.zero())
-    if not is_already_past and stop.comes_before(first) { first = stop }
+    is_first = first.map(other => stop.comes_before(other)) else true
+    if not is_already_past and is_first { first = stop }
   }
 
   first
@@ -178,9 +232,13 @@ fn Solver.first_stop(self, entering: Size, sign: Int, take goal: Stop) -> Stop {
 // Returns the variables that have room to move the row's basic variable by `sign`.
 fn Solver.helpers(self, row: Row, sign: Int) -> List<Size> {
   row.weights.filter_map((variable, weight) => {
-    end = @bounds[variable].end_toward(sign * weight.sign())
-    if end is some(bound) and bound == @values[variable] { none } else { some(variable) }
+    if @has_room(variable, sign * weight.sign()) { some(variable) } else { none }
   })
+}
+
+// The variable mustn't be basic.
+fn Solver.has_room(self, variable: Size, sign: Int) -> Bool {
+  not (@bounds[variable].end_toward(sign) is some(bound) and bound == @values[variable])
 }
 
 // Puts the row's basic variable at `target`, and makes `entering` basic in its place.

@@ -1,4 +1,7 @@
-import ./samples { SmallStudy, shares, values }
+import ./interval
+import ./numeral
+import ./samples { SmallStudy, equation, figure, shares, values }
+import ./study { Quantity }
 
 fn propose_all(study: Study) -> Proposal {
   var solver = Solver.new(study)
@@ -34,4 +37,30 @@ test "each proposal passes its check, whatever was asked before" (
       :conflict(used, refutation) => expect lines.has_all(used) and refutation.refutes(study, used)
     }
   }
+}
+
+// Returns how far the first quantity can go, in ticks, once its own figure is dropped.
+fn furthest_of_first(study: Study, sign: Int) -> Text {
+  var solver = Solver.new(study)
+  end = solver.furthest(study, study.lines().difference(Set.of([1])), 0, sign) else return "no end"
+  numeral.exact_text(end.numerator, end.denominator)
+}
+
+test "a quantity goes as far as the others let it, and stops short of an open end" {
+  expect furthest_of_first(shares([5, 30, 30], :half_up), 1) == "410"
+  expect furthest_of_first(shares([5, 30, 30], :half_up), -1) == "390.5"
+  expect furthest_of_first(shares([5, 30, 30], :half_down), 1) == "409.5"
+}
+
+test "a quantity stops at its own limit" {
+  expect furthest_of_first(shares([5, 50, 50], :half_up), -1) == "0"
+  expect furthest_of_first(shares([5], :half_up), each(1, -1)) == "1000"
+}
+
+test "a quantity that nothing holds back has no end" {
+  free = Quantity { limits: Interval {}, figure: figure(1, 3, :half_up) }
+  debt = Quantity { limits: Interval { low: interval.End { at: Integer.from_int(0) } } }
+  study = Study.new([free, debt], [equation(2, [1, 1])])
+  expect furthest_of_first(study, 1) == "0"
+  expect furthest_of_first(study, -1) == "no end"
 }
