@@ -7,6 +7,15 @@ pub data End { at: Integer, is_open: Bool = false }
 
 pub data Interval { low: End? = none, high: End? = none }
 
+pub table Way | sign: Int {
+  down        | -1
+  up          | 1
+}
+
+pub fn Way.opposite(self) -> Way {
+  if self is :up { :down } else { :up }
+}
+
 pub spec fn End.is_below(self, x: Ratio) -> Bool {
   at = @at.value() * x.denominator
   at < x.numerator or (at == x.numerator and not @is_open)
@@ -58,6 +67,20 @@ pub fn Interval.intersection(self, other: Interval) -> Interval {
   }
 
   Interval { low: tighter(@low, other.low, 1), high: tighter(@high, other.high, -1) }
+}
+
+// Returns the interval with no end on this side.
+pub fn Interval.extended(self, way: Way) -> Interval {
+  match way {
+    :down => Interval { high: @high }
+    :up => Interval { low: @low }
+  }
+}
+
+// Returns the amounts that can be added again and again without leaving the interval.
+pub fn Interval.directions(self) -> Interval {
+  zero = End { at: Integer.from_int(0) }
+  Interval { low: @low.map(_ => zero), high: @high.map(_ => zero) }
 }
 
 // Returns the end that leaves less room. `inward` is 1 for low ends, and -1 for high ones.

@@ -19,6 +19,12 @@ pub spec fn Printed.is_rounding_of(self, x: Ratio) -> Bool {
 
 pub fn Printed.value(self) -> Integer { @steps.mul_int(2).mul(@half_step) }
 
+// Returns how the fraction would be printed, with the same step and rule.
+pub fn Printed.for_value(self, numerator: Integer, denominator: Integer) -> Printed {
+  steps = numerator.div_rounded(denominator.mul(@half_step).mul_int(2), @rule)
+  Printed { ..self, steps: steps else panic("the denominator is zero") }
+}
+
 // Returns all the values that are printed like this, and no others.
 pub fn Printed.interval(self) -> Interval {
   claim every x: Ratio {

@@ -164,6 +164,20 @@ fn Quantity.unrounded(self) -> Quantity {
   Quantity { limits: @limits.intersection(Interval { low: end, high: end }), figure }
 }
 
+// Returns the study with one quantity's limits narrowed to the range.
+pub fn Study.narrowed(self, at: Size, range: Interval) -> Study {
+  var quantities = copy @quantities
+  quantities[at].limits = quantities[at].limits.intersection(range)
+  Study.new(quantities, copy @equations)
+}
+
+// Returns a study of directions. Values that fit these lines of this study still do when any amount
+// of a direction is added to them.
+pub fn Study.directions(self, lines: Set<Int>) -> Study {
+  quantities = @quantities.map(quantity => Quantity { limits: quantity.range(lines).directions() })
+  Study.new(quantities, copy @equations)
+}
+
 // Returns whether the values are within the limits, and make the statements on these lines true.
 pub fn Study.accepts(self, lines: Set<Int>, values: Values) -> Bool {
   claim result == @is_fit_by(lines, values.point())
