@@ -1,15 +1,20 @@
 // Finds all that's wrong with a study, as minimal conflicts that share no statement.
+import ./correction { Correction, corrections }
 import ./simplex { Solver }
 import ./study { Study }
 import ./verdict { decide, minimize }
 
-pub data Finding { conflict: Set<Int> }
+// The corrections are tried with the other conflicts dropped.
+pub data Finding { conflict: Set<Int>, corrections: List<Correction> }
 
 // `first` is a minimal conflict, which will be one of those that are returned.
 pub fn find_all(study: Study, first: Set<Int>) -> List<Finding> {
   var solver = Solver.new(study), rest = study.lines().difference(first)
   conflicts = [first] + remove_conflicts(edit solver, study, edit rest)
-  conflicts.map(conflict => Finding { conflict })
+  conflicts.map(conflict => Finding {
+    conflict,
+    corrections: corrections(edit solver, study, conflict, conflict.union(rest)),
+  })
 }
 
 // Takes one minimal conflict after another out of `rest`, until what's left agrees.

@@ -21,7 +21,7 @@ import ./report
 //     54 = men_rate of men
 data Options {
   file: cli.FileOrDash?,  // the study, or standard input if it's left out
-  all: Bool,              // report every separate conflict
+  all: Bool,              // report every separate conflict, and which figure could be its misprint
 }
 
 Options is cli.Cli { file as "FILE" }

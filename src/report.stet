@@ -1,6 +1,7 @@
 // Puts a verdict into words.
 import big { Integer }
 import unicode
+import ./correction { Correction }
 import ./findings { Finding }
 import ./interval { End, Interval }
 import ./numeral { Numeral, exact_text, number_in, power_of_ten }
@@ -8,21 +9,23 @@ import ./paper { Paper }
 import ./ratio { Ratio }
 import ./study { Quantity, Values }
 import ./symbols { Label }
-import ./syntax
+import ./syntax { Declaration, Rounded }
 import ./ticks { Ticks }
 import ./verdict { Verdict }
 
 pub fn describe(paper: Paper, verdict: Verdict) -> Text {
   match verdict {
     :consistent(values) => describe_values(paper, values)
-    :conflict(lines) => describe_conflict(paper, lines)
+    :conflict(lines) => describe_conflict(paper, labels_by_line(paper), lines)
   }
 }
 
 pub fn describe_all(paper: Paper, findings: [Finding]) -> Text {
+  declared_on = labels_by_line(paper)
   var text = ""
   for finding in findings.sorted_by(it => it.conflict.keys().sorted()) {
-    text.add("{describe_conflict(paper, finding.conflict)}\n")
+    text.add("{describe_conflict(paper, declared_on, finding.conflict)}\n")
+    text.add("{describe_corrections(paper, declared_on, finding.corrections)}\n")
   }
 
   text
@@ -98,15 +101,17 @@ fn describe_values(paper: Paper, values: Values) -> Text {
   if rows.size == 1 { heading } else { "{heading}\n{unicode.format_table(rows, [])}" }
 }
 
-fn describe_conflict(paper: Paper, lines: Set<Int>) -> Text {
+fn labels_by_line(paper: Paper) -> Map<Int, Size> {
+  Map.of_pairs(List.filled_by(paper.labels.size, at => (paper.labels[at].line, Size(at))))
+}
+
+fn describe_conflict(paper: Paper, declared_on: Map<Int, Size>, lines: Set<Int>) -> Text {
   var text = if lines.size == 1 {
     "Conflict: this statement can't be true.\n\n"
   } else {
     "Conflict: these {lines.size} statements can't all be true. Drop any one, and the others can.\n\n"
   }
 
-  declared_on =
-    Map.of_pairs(List.filled_by(paper.labels.size, at => (paper.labels[at].line, Size(at))))
   var involved = Set<Size>()
   for line in lines.keys().sorted() {
     text.add("line {line}: {paper.text_of(line)}")
@@ -135,6 +140,42 @@ fn describe_given(paper: Paper, lines: Set<Int>, at: Size) -> Text? {
   if quantity.range(lines) == unlimited.range(lines) { return none }
   range = describe_range(paper, label, quantity.limits)
   "line {label.line}: {label.name} is a {declaration.kind.name}, so {range}\n"
+}
+
+fn describe_corrections(
+  paper: Paper,
+  declared_on: Map<Int, Size>,
+  corrections: [Correction],
+) -> Text {
+  if corrections.is_empty() { return "No single figure explains it.\n" }
+  var text = "Any one of these would explain it:\n"
+  for correction in corrections.sorted_by(it => it.line) {
+    at = declared_on.get(correction.line) else panic("the line declares nothing")
+    text.add(describe_correction(paper.labels[at], correction))
+  }
+
+  text
+}
+
+fn describe_correction(label: Label, correction: Correction) -> Text {
+  :figure(Declaration { rounded: some(rounded), .. }) =
+    label.role else panic("the line has no printed figure")
+  unit = label.unit().suffix
+  values = match correction.span {
+    :between(low, high) if low == high => "{as_printed(low, rounded)}{unit}"
+    :between(low, high) => "{as_printed(low, rounded)}{unit} to {as_printed(high, rounded)}{unit}"
+    :or_more(low) => "{as_printed(low, rounded)}{unit} or more"
+    :or_less(high) => "{as_printed(high, rounded)}{unit} or less"
+  }
+
+  "line {correction.line}: {label.name} would fit if printed as {values}\n"
+}
+
+// Writes this many of the figure's steps, with its decimal places, or its step's if that has more.
+fn as_printed(steps: Integer, rounded: Rounded) -> Text {
+  step = rounded.written_step()
+  places = max(rounded.value.places, step.places)
+  Numeral { digits: steps.mul(step.padded(places)), places }.text()
 }
 
 fn describe_range(paper: Paper, label: Label, range: Interval) -> Text {

@@ -1,4 +1,5 @@
 // Splits a study's file into lines, and works out what each one says. Names aren't looked up here.
+import big { Integer }
 import scan { Scanner }
 import ./numeral { Numeral }
 
@@ -32,6 +33,11 @@ pub fn Operand.text(self) -> Text {
 
 // It only has a step if the file gives one.
 pub data Rounded { value: Numeral, step: Numeral? }
+
+// With no step of its own, a figure is rounded to its last digit.
+pub fn Rounded.written_step(self) -> Numeral {
+  @step else Numeral { digits: Integer.from_int(1), places: @value.places }
+}
 
 // A figure that wasn't printed has no value.
 pub data Declaration { kind: Kind, name: Text, rounded: Rounded? }

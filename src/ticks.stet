@@ -91,7 +91,7 @@ fn Ticks.printed(self, line: Int, rounded: Rounded, rule: Round) -> Printed {
     }
   }
 
-  written = rounded.step else Numeral { digits: Integer.from_int(1), places: rounded.value.places }
+  written = rounded.written_step()
   step = @of(written)
   if step.sign() <= 0 {
     fail Mistake { line, message: "a step has to be above zero" }
