@@ -62,8 +62,8 @@ def decimal_text(x):
 class Draft:
     """Is made from true values, many of them on boundaries. Then some figures are misprinted."""
 
-    def __init__(self, rng, relationship_count, misprints):
-        self.rng, self.misprints, self.rule = rng, misprints, None
+    def __init__(self, rng, relationship_count, misprints, unprinted=0.1):
+        self.rng, self.misprints, self.unprinted, self.rule = rng, misprints, unprinted, None
         self.lines, self.units, self.truth, self.sizes = [], {}, {}, {}
         for _ in range(max(3, relationship_count // 2)):
             self.add_figure("%", Fraction(rng.randint(-4, 200), 4))
@@ -88,7 +88,7 @@ class Draft:
         while self.rule is None or rng.random() < 0.3:
             self.rule = rng.choice(RULES)
             self.add(f"rounding {self.rule}")
-        if rng.random() < 0.1:
+        if rng.random() < self.unprinted:
             self.add(f"{kind} {name} = ?")
             return name
 
@@ -159,7 +159,7 @@ def agree_by_both(kinds, statements):
     return answer
 
 
-def check_conflict(study, report):
+def check_is_minimal_conflict(study, report):
     lines, named_kinds = read_conflict(study, report)
     conflict = [study.statements[line] for line in lines]
     for at in range(len(conflict)):
@@ -167,6 +167,11 @@ def check_conflict(study, report):
 
     # The conflict has to stand with only those limits that the report names.
     assert not agree_by_both(named_kinds, conflict), "it isn't a conflict"
+    return lines
+
+
+def check_conflict(study, report):
+    lines = check_is_minimal_conflict(study, report)
 
     # A reviewer can see that for themselves, unless there'd be no statement left to check.
     if len(lines) > 1:
@@ -174,21 +179,26 @@ def check_conflict(study, report):
             check_dropping(study, lines, dropped)
 
 
-count, exit_codes = int(os.environ.get("STUDIES", 1000)), {"small": Counter(), "larger": Counter()}
-for seed in range(count + count // 2):
-    rng, group = random.Random(seed), "small" if seed < count else "larger"
-    relationship_count = rng.randint(1, 3) if group == "small" else rng.randint(4, 40)
-    draft = Draft(rng, relationship_count, misprints=min(0.6, seed % 3 * 0.9 / relationship_count))
-    study = Study("\n".join(draft.lines))
-    result = run(study.source)
-    exit_codes[group][result.returncode] += 1
-    try:
-        assert result.returncode == 0 or draft.misprints > 0, "an honest study was accused"
-        {0: check_values, 1: check_conflict}[result.returncode](study, result.stdout)
-    except Exception:
-        print(f"seed {seed}:\n{study.source}\n\n{result.stdout}{result.stderr}")
-        raise
+def main():
+    count, exit_codes = int(os.environ.get("STUDIES", 1000)), {"small": Counter(), "larger": Counter()}
+    for seed in range(count + count // 2):
+        rng, group = random.Random(seed), "small" if seed < count else "larger"
+        relationship_count = rng.randint(1, 3) if group == "small" else rng.randint(4, 40)
+        draft = Draft(rng, relationship_count, misprints=min(0.6, seed % 3 * 0.9 / relationship_count))
+        study = Study("\n".join(draft.lines))
+        result = run(study.source)
+        exit_codes[group][result.returncode] += 1
+        try:
+            assert result.returncode == 0 or draft.misprints > 0, "an honest study was accused"
+            {0: check_values, 1: check_conflict}[result.returncode](study, result.stdout)
+        except Exception:
+            print(f"seed {seed}:\n{study.source}\n\n{result.stdout}{result.stderr}")
+            raise
 
-for group, codes in exit_codes.items():
-    print(f"{group} studies: {codes[0]} consistent, {codes[1]} in conflict")
-    assert min(codes[0], codes[1]) > codes.total() / 4
+    for group, codes in exit_codes.items():
+        print(f"{group} studies: {codes[0]} consistent, {codes[1]} in conflict")
+        assert min(codes[0], codes[1]) > codes.total() / 4
+
+
+if __name__ == "__main__":
+    main()

@@ -7,6 +7,7 @@ import subprocess
 from collections import Counter, namedtuple
 from decimal import Decimal, getcontext
 from fractions import Fraction
+from functools import cache
 
 getcontext().prec = 200
 RULES = ["half-up", "half-down", "half-even", "up", "down", "ceiling", "floor"]
@@ -24,6 +25,7 @@ def rounded(x, step, rule):
     return (Decimal(quarters | 1 if rest else quarters) / 4).quantize(1, mode) * step
 
 
+@cache
 def range_of(figure):
     """Finds the ends by trying every quarter of a step. An end between two boundaries is open."""
     _, value, step, rule = figure
@@ -179,9 +181,9 @@ def agree(kinds, statements):
             rows[entering] = solved
 
 
-def run(source):
+def run(source, *options):
     return subprocess.run(
-        [os.environ["PROGRAM"]], input=source, capture_output=True, text=True, timeout=120
+        [os.environ["PROGRAM"], *options], input=source, capture_output=True, text=True, timeout=120
     )
 
 
@@ -285,3 +287,73 @@ def read_conflict(study, report):
             kinds[name] = "number"
     assert not givens, givens
     return lines, kinds
+
+
+def read_corrections(study, conflict, section):
+    """Returns the lowest and highest value that's offered for each figure, by its line. An end is
+    None if there isn't one."""
+    if section == "No single figure explains it.":
+        return {}
+    title, *rows = section.split("\n")
+    assert title == "Any one of these would explain it:" and rows
+
+    offers = {}
+    for row in rows:
+        line = int(re.match(r"line (\d+): ", row)[1])
+        assert line in conflict and line > max(offers, default=0), row
+        name, value, step, _ = study.statements[line]
+        places = -min(value.as_tuple().exponent, step.as_tuple().exponent)
+        fraction = rf"\.\d{{{places}}}" if places else ""
+        number = rf"(-?(?:0|[1-9]\d*){fraction}){SUFFIXES[study.kinds[name]]}"
+        start = f"line {line}: {name} would fit if printed as "
+        found = re.fullmatch(rf"{start}{number}(?: to {number}| or (more|less))?", row)
+        first, last = Decimal(found[1]), Decimal(found[2] or found[1])
+        assert first < last or not found[2], row
+        assert all(end % step == 0 and (end != 0 or not end.is_signed()) for end in [first, last]), row
+        offers[line] = (None if found[3] == "less" else first, None if found[3] == "more" else last)
+    return offers
+
+
+Finding = namedtuple("Finding", "report lines offers")
+
+
+def read_findings(study, report, plain_report):
+    """Checks the layout of a report from --all, and that its conflicts are separate and in order."""
+    *sections, ending = report.split("\n\n")
+    findings, start = [], 0
+    for at, section in enumerate(sections):
+        if section.startswith(("Any one", "No single")):
+            conflict = "\n\n".join(sections[start:at]) + "\n"
+            lines, _ = read_conflict(study, conflict)
+            findings.append(Finding(conflict, lines, read_corrections(study, lines, section)))
+            start = at + 1
+
+    assert start == len(sections)
+    assert ending == (
+        "1 conflict. Without its statements, the rest agree.\n"
+        if len(findings) == 1
+        else f"{len(findings)} separate conflicts. Without their statements, the rest agree.\n"
+    )
+    assert plain_report in [it.report for it in findings], "the plain run's conflict is missing"
+    assert findings == sorted(findings, key=lambda it: it.lines[0]), "they're out of order"
+    accused = [line for it in findings for line in it.lines]
+    assert len(accused) == len(set(accused)), "two conflicts share a statement"
+    return findings
+
+
+def check_offer(figure, offer, agrees_with):
+    """`agrees_with` says whether the kept statements agree with a list in place of this figure. The
+    values that fit have no gaps, so it's enough to try each end and the value just past it."""
+    if offer is None:
+        assert not agrees_with([]), f"{figure.name} explains the conflict, and wasn't listed"
+        return
+
+    def fits(value):
+        return agrees_with([figure._replace(value=value)])
+
+    for end, sign in zip(offer, [-1, 1]):
+        if end is None:
+            assert fits(sign * 10**80 * figure.step), f"{figure.name} has an end"
+        else:
+            assert fits(end), f"{figure.name} doesn't fit as {end}"
+            assert not fits(end + sign * figure.step), f"{figure.name} fits beyond {end}"
