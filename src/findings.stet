@@ -1,5 +1,6 @@
 // Finds all that's wrong with a study, as minimal conflicts that share no statement.
 import ./correction { Correction, corrections }
+import ./parts { Part, split }
 import ./simplex { Solver }
 import ./study { Study }
 import ./verdict { decide, minimize }
@@ -9,22 +10,38 @@ pub data Finding { conflict: Set<Int>, corrections: List<Correction> }
 
 // `first` is a minimal conflict, which will be one of those that are returned.
 pub fn find_all(study: Study, first: Set<Int>) -> List<Finding> {
-  var solver = Solver.new(study), rest = study.lines().difference(first)
-  conflicts = [first] + remove_conflicts(edit solver, study, edit rest)
-  conflicts.map(conflict => Finding {
-    conflict,
-    corrections: corrections(edit solver, study, conflict, conflict.union(rest)),
-  })
-}
-
-// Takes one minimal conflict after another out of `rest`, until what's left agrees.
-fn remove_conflicts(edit solver: Solver, study: Study, edit rest: Set<Int>) -> List<Set<Int>> {
-  var conflicts = List<Set<Int>>()
-  while decide(edit solver, study, rest) is :conflict(lines) {
-    conflict = minimize(edit solver, study, lines)
-    rest.remove_all(conflict)
-    conflicts.push(conflict)
+  parts = split(study)
+  home =
+    parts.find_where(part => part.lines.has_all(first)) else panic("the conflict isn't minimal")
+  var solvers = parts.map(part => Solver.new(part.study))
+  var conflicts: List<Placed> = [Placed { part: home, lines: first }]
+  var rest = study.lines().difference(first)
+  for at, part in parts {
+    while next_conflict(edit solvers[at], part, rest) is some(lines) {
+      rest.remove_all(lines)
+      conflicts.push(Placed { part: at, lines })
+    }
   }
 
-  conflicts
+  var findings = List<Finding>()
+  for Placed { part: at, lines } in conflicts {
+    part = parts[at]
+    kept = part.lines.filter(line => rest.has(line) or lines.has(line))
+    findings.push(Finding {
+      conflict: lines,
+      corrections: corrections(edit solvers[at], part.study, lines, kept),
+    })
+  }
+
+  findings
+}
+
+// A conflict, and the position of the part that it's in.
+data Placed { part: Size, lines: Set<Int> }
+
+// Returns a minimal conflict among those of the part's statements that are in `rest`.
+fn next_conflict(edit solver: Solver, part: Part, rest: Set<Int>) -> Set<Int>? {
+  kept = part.lines.filter(line => rest.has(line))
+  :conflict(lines) = decide(edit solver, part.study, kept) else return none
+  minimize(edit solver, part.study, lines)
 }
