@@ -26,8 +26,12 @@ pub fn corrections(
     if not conflict.has(figure.line) { continue }
     var others = copy kept
     _ = others.swap_remove(figure.line)
-    if span_for(edit solver, edit far, Unknown { study, others, at, printed: figure.printed })
-        is some(span) {
+    if span_for(edit solver, edit far, Unknown {
+      study: study.holding(others),
+      others,
+      at,
+      printed: figure.printed,
+    }) is some(span) {
       found.push(Correction { line: figure.line, span })
     }
   }
@@ -35,8 +39,9 @@ pub fn corrections(
   found
 }
 
-// A quantity whose figure has been dropped, and the lines that it still has to agree with.
-data Unknown { study: read Study, others: read Set<Int>, at: Size, printed: read Printed }
+// A quantity whose figure has been dropped, and the lines that it still has to agree with. The
+// study holds their figures as limits.
+data Unknown { study: Study, others: read Set<Int>, at: Size, printed: read Printed }
 
 // One solver looks for the end that's nearer to what was printed, and one for the other. Those push
 // the other figures to opposite ends of their ranges, so a single solver would swing between them.
@@ -78,6 +83,6 @@ fn Unknown.can_be_in(self, edit solver: Solver, range: Interval) -> Bool {
 // This takes a solver of its own, since a direction is no place to start the next search from.
 fn Unknown.is_endless(self, take solver: Solver, way: Way) -> Bool {
   step = End { at: Integer.from_int(way.sign) }
-  directions = @study.directions(@others).narrowed(@at, Interval { low: step, high: step })
+  directions = @study.directions().narrowed(@at, Interval { low: step, high: step })
   decide(edit solver, directions, @others) is :consistent(_)
 }

@@ -58,7 +58,7 @@ pub fn Solver.propose(edit self, study: Study, lines: Set<Int>) -> Proposal {
   }
 
   @set_all_bounds(study, lines, ranges)
-  if @search() is some(stuck) { return @conflict(study, lines, stuck) }
+  if @search(favorite: none) is some(stuck) { return @conflict(study, lines, stuck) }
   :fit(@exact_values(ranges))
 }
 
@@ -76,7 +76,9 @@ pub fn Solver.furthest(
   sign: Int,
 ) -> Fraction? {
   @set_all_bounds(study, lines, study.quantities.map(it => it.range(lines)))
-  if @search() is not none { panic("the statements don't agree") }
+
+  // If the quantity takes up the slack, the others can stay where the last call pushed them.
+  if @search(favorite: quantity) is not none { panic("the statements don't agree") }
 
   var is_stalled = false
   while @mover(quantity, sign, is_stalled) is some((entering, direction)) {
@@ -96,7 +98,7 @@ pub fn Solver.furthest(
 fn Solver.mover(self, variable: Size, sign: Int, is_stalled: Bool) -> (Size, Int)? {
   if @tableau.row_of[variable] is some(at) {
     row = @tableau.rows[at]
-    entering = try @best_helper(row, sign, is_stalled)
+    entering = try @best_helper(row, sign, is_stalled, favorite: none)
     return (entering, sign * row.weight(entering).sign())
   }
 
@@ -135,22 +137,23 @@ fn Solver.move(edit self, variable: Size, target: Nudged) {
 // A row whose basic variable has to move by `sign`, while all its others are at their bounds.
 data Stuck { row: Size, sign: Int }
 
-// Brings the basic variables into their bounds one at a time, and never lets one back out.
-fn Solver.search(edit self) -> Stuck? {
+// Brings the basic variables into their bounds one at a time, and never lets one back out. It
+// moves the favorite, if there is one, before any other.
+fn Solver.search(edit self, favorite: Size?) -> Stuck? {
   while @unchecked.pop_first() is some(variable) {
-    if @repair(variable) is some(stuck) { return stuck }
+    if @repair(variable, favorite) is some(stuck) { return stuck }
   }
 
   none
 }
 
 // Moves a variable toward its bounds until it's within them, or can go no further.
-fn Solver.repair(edit self, variable: Size) -> Stuck? {
+fn Solver.repair(edit self, variable: Size, favorite: Size?) -> Stuck? {
   var is_stalled = false
   while @tableau.row_of[variable] is some(at) {
     row = @tableau.rows[at]
     correction = @bounds[variable].correction(@values[variable], row.scale) else break
-    choice = @best_helper(row, correction.sign, is_stalled)
+    choice = @best_helper(row, correction.sign, is_stalled, favorite)
     entering = choice else return Stuck { row: at, sign: correction.sign }
 
     weight = row.weight(entering)
@@ -166,9 +169,14 @@ fn Solver.repair(edit self, variable: Size) -> Stuck? {
 
 // The largest weight tends to get there in the fewest steps. But only steps that go nowhere can
 // form a circle, so after one of those, Bland's rule takes the lowest variable.
-fn Solver.best_helper(self, row: Row, sign: Int, is_stalled: Bool) -> Size? {
+fn Solver.best_helper(self, row: Row, sign: Int, is_stalled: Bool, favorite: Size?) -> Size? {
   helpers = @helpers(row, sign)
-  if is_stalled { helpers.min() } else { heaviest(row, helpers) }
+  if is_stalled { return helpers.min() }
+  if favorite is some(variable) and helpers.has(variable) {
+    variable
+  } else {
+    heaviest(row, helpers)
+  }
 }
 
 fn Solver.advance(edit self, entering: Size, stop: Stop) {
@@ -287,18 +295,23 @@ fn lines_behind(study: Study, lines: Set<Int>, variables: [Size]) -> Set<Int> {
 // Chooses a power of ten for the nudge that keeps every quantity in its range. A smaller one would
 // too, so making it smaller for one quantity can't spoil another.
 fn Solver.exact_values(self, ranges: [Interval]) -> Values {
-  var fineness = Integer.from_int(1), common = Integer.from_int(1)
+  one = Integer.from_int(1)
+  var fineness = copy one, common = copy one
   for at, range in ranges {
     scale = @scale_of(at)
     while not range.contains(@values[at].numerator(fineness), scale.mul(fineness)) {
       fineness = fineness.mul_int(10)
     }
 
-    common = common.mul(divide_exactly(scale, gcd(common, scale)))
+    if scale != one {
+      common = common.mul(divide_exactly(scale, gcd(common, scale)))
+    }
   }
 
   numerators = List.filled_by(ranges.size, at => {
-    @values[at].numerator(fineness).mul(divide_exactly(common, @scale_of(at)))
+    scale = @scale_of(at)
+    @values[at].numerator(fineness)
+      .mul(if scale == one { common } else { divide_exactly(common, scale) })
   })
 
   Values { numerators, denominator: common.mul(fineness) }

@@ -164,6 +164,15 @@ fn Quantity.unrounded(self) -> Quantity {
   Quantity { limits: @limits.intersection(Interval { low: end, high: end }), figure }
 }
 
+// Returns the study with the figures on these lines turned into limits, and the rest dropped. That
+// saves working out their ranges for each question that's asked of it.
+pub fn Study.holding(self, lines: Set<Int>) -> Study {
+  Study.new(
+    @quantities.map(quantity => Quantity { limits: quantity.range(lines) }),
+    copy @equations,
+  )
+}
+
 // Returns the study with one quantity's limits narrowed to the range.
 pub fn Study.narrowed(self, at: Size, range: Interval) -> Study {
   var quantities = copy @quantities
@@ -171,10 +180,10 @@ pub fn Study.narrowed(self, at: Size, range: Interval) -> Study {
   Study.new(quantities, copy @equations)
 }
 
-// Returns a study of directions. Values that fit these lines of this study still do when any amount
-// of a direction is added to them.
-pub fn Study.directions(self, lines: Set<Int>) -> Study {
-  quantities = @quantities.map(quantity => Quantity { limits: quantity.range(lines).directions() })
+// Returns a study of directions. Values that are within this study's limits and satisfy its
+// equations still do when any amount of a direction is added to them.
+pub fn Study.directions(self) -> Study {
+  quantities = @quantities.map(quantity => Quantity { limits: quantity.limits.directions() })
   Study.new(quantities, copy @equations)
 }
 
