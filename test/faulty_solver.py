@@ -52,6 +52,20 @@ pub fn Solver.propose(edit self, study: Study, lines: Set<Int>) -> Proposal {
     }
   }
 }
+
+// These faults spoil every call.
+pub fn Solver.furthest(edit self, study: Study, lines: Set<Int>, at: Size, sign: Int) -> honest.Fraction? {
+  fault = Env.get("FAULT").map(name => "{name}") else ""
+  if fault == "sees no end" and sign < 0 { return none }
+  made_up = honest.Fraction { numerator: Integer.from_int(1000), denominator: Integer.from_int(1) }
+  end = @honest.furthest(study, lines, at, sign) else {
+    return if fault == "makes up an end" { made_up } else { none }
+  }
+
+  // A step is 10 ticks in these studies.
+  error = if fault == "goes too far" { 10 } else if fault == "stops short" { -10 } else { 0 }
+  honest.Fraction { ..end, numerator: end.numerator.add(end.denominator.mul_int(error * sign)) }
+}
 """
 
 SHARES = "rounding half-up\npercent a = 60%\npercent b = {}%\na + b = 100%\n"
@@ -72,10 +86,20 @@ CASES = [
     (FALSE, "uses a dropped line", 4, BAD_REFUTATION),
 ]
 
+DEBT = "rounding half-up\nnumber a = -3\ntotal b = ?\na = b\n"
+CORRECTION_CASES = [
+    (FALSE, "goes too far", "the solver's end is too far"),
+    (FALSE, "stops short", "the solver's end is too near"),
+    (FALSE, "sees no end", "the solver missed an end"),
+    (DEBT, "makes up an end", "the solver's end is too near"),
+]
 
-def run(program, study, fault, call):
+
+def run(program, study, fault, call, *options):
     variables = {**os.environ, "FAULT": fault, "FAULTY_CALL": str(call)}
-    return subprocess.run([program], input=study, env=variables, capture_output=True, text=True, timeout=60)
+    return subprocess.run(
+        [program, *options], input=study, env=variables, capture_output=True, text=True, timeout=60
+    )
 
 
 with tempfile.TemporaryDirectory() as name:
@@ -93,4 +117,11 @@ with tempfile.TemporaryDirectory() as name:
         assert real.returncode == (0 if study == TRUE else 1), real
 
         result = run(folder / "faulty", study, fault, call)
+        assert (result.returncode, result.stdout) == (101, "") and message in result.stderr, (fault, result)
+
+    for study, fault, message in CORRECTION_CASES:
+        real, spared = (run(it, study, "", 0, "--all") for it in [os.environ["PROGRAM"], folder / "faulty"])
+        assert (spared.returncode, spared.stdout) == (1, real.stdout), spared
+
+        result = run(folder / "faulty", study, fault, 0, "--all")
         assert (result.returncode, result.stdout) == (101, "") and message in result.stderr, (fault, result)
