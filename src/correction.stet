@@ -2,16 +2,47 @@
 // it. The solver proposes each end of that range, and it only counts once it has been checked.
 import big { Integer }
 import ./interval { End, Interval, Way }
+import ./meaning { Steps }
+import ./mixing
 import ./rounding { Printed }
 import ./simplex { Solver }
-import ./study { Figure, Study }
+import ./study { Figure, Point, Study, figure_is_alone }
 import ./verdict { decide }
 
 // Printed values, as numbers of steps. The ends are included.
 pub type Span = between(low: Integer, high: Integer) | or_more(Integer) | or_less(Integer)
 
+pub spec fn Span.has(self, steps: Int) -> Bool {
+  match self {
+    :between(low, high) => low.value() <= steps <= high.value()
+    :or_more(low) => low.value() <= steps
+    :or_less(high) => steps <= high.value()
+  }
+}
+
+pub spec fn Span.is_empty(self) -> Bool {
+  self is :between(low, high) and low.value() > high.value()
+}
+
 // The figure on this line would fit if it were printed as any value in the span.
 pub data Correction { line: Int, span: Span }
+
+pub spec fn offers(corrections: [Correction], line: Int, steps: Int) -> Bool {
+  any correction in corrections { correction.line == line and correction.span.has(steps) }
+}
+
+pub spec fn leaves_out(others: Set<Int>, kept: Set<Int>, line: Int) -> Bool {
+  every number: Int { others.has(number) == (kept.has(number) and number != line) }
+}
+
+// Whether just those values are offered for this line's figure that make all of `kept` agree.
+pub spec fn are_exact(corrections: [Correction], study: Study, kept: Set<Int>, line: Int) -> Bool {
+  any others: Set<Int> {
+    leaves_out(others, kept, line) and every steps: Steps {
+      offers(corrections, line, steps.count) == study.agrees_if_printed(others, line, steps.count)
+    }
+  }
+}
 
 // Returns the corrections to the conflict's figures that make all of `kept` agree, in any order.
 pub fn corrections(
@@ -20,20 +51,53 @@ pub fn corrections(
   conflict: Set<Int>,
   kept: Set<Int>,
 ) -> List<Correction> {
+  claim every it in result {
+    conflict.has(it.line) and study.has_figure_on(it.line) and not it.span.is_empty()
+  }
+
+  claim every line in conflict {
+    if study.has_figure_on(line) { are_exact(result, study, kept, line) }
+  }
+
   var far = copy solver, found = List<Correction>()
   for at, quantity in study.quantities {
+    invariant every it in found {
+      conflict.has(it.line)
+        and not it.span.is_empty()
+        and any done in study.quantities[..at] { done.is_printed_on(it.line) }
+    }
+
+    invariant every done in study.quantities[..at] {
+      if done.figure is some(figure) and conflict.has(figure.line) {
+        are_exact(found, study, kept, figure.line)
+      }
+    }
+
     figure = quantity.figure else continue
     if not conflict.has(figure.line) { continue }
     var others = copy kept
     _ = others.swap_remove(figure.line)
-    if span_for(edit solver, edit far, Unknown {
-      study: study.holding(others),
-      others,
-      at,
-      printed: figure.printed,
-    }) is some(span) {
+    proof figure_is_alone(study, at, figure.line)
+    unknown = Unknown.new(study, others, at, figure)
+    spec before = found
+    if span_for(edit solver, edit far, unknown) is some(span) {
       found.push(Correction { line: figure.line, span })
     }
+
+    prove every line: Int {
+      every steps: Steps {
+        if line != figure.line {
+          offers(found, line, steps.count) == offers(before, line, steps.count)
+        }
+      }
+    }
+
+    prove every steps: Steps {
+      offers(found, figure.line, steps.count) == unknown.fits(steps.count)
+    }
+
+    prove leaves_out(others, kept, figure.line)
+    prove are_exact(found, study, kept, figure.line)
   }
 
   found
@@ -41,16 +105,65 @@ pub fn corrections(
 
 // A quantity whose figure has been dropped, and the lines that it still has to agree with. The
 // study holds their figures as limits.
-data Unknown { study: Study, others: read Set<Int>, at: Size, printed: read Printed }
+type Unknown { study: Study, others: Set<Int>, at: Size, printed: Printed }
+  claim @study.has_no_figures() and @at < @study.quantities.size
+
+// Whether it could be printed as this many steps.
+spec fn Unknown.fits(self, steps: Int) -> Bool {
+  any point: Point {
+    @study.is_fit_by(@others, point) and @printed.would_print(point.at(@at), steps)
+  }
+}
+
+fn Unknown.new(whole: Study, others: Set<Int>, at: Size, figure: Figure) -> Unknown {
+  proved require at < whole.quantities.size and whole.quantities[at].figure == figure
+  claim every steps: Steps {
+    result.fits(steps.count) == whole.agrees_if_printed(others, figure.line, steps.count)
+  }
+
+  proof figure_is_alone(whole, at, figure.line)
+  prove every point: Point {
+    every steps: Steps {
+      whole.would_print(point, figure.line, steps.count)
+        == figure.printed.would_print(point.at(at), steps.count)
+    }
+  }
+
+  Unknown { study: whole.holding(others), others, at, printed: figure.printed }
+}
 
 // One solver looks for the end that's nearer to what was printed, and one for the other. Those push
 // the other figures to opposite ends of their ranges, so a single solver would swing between them.
 fn span_for(edit near: Solver, edit far: Solver, unknown: Unknown) -> Span? {
+  claim every steps: Steps {
+    unknown.fits(steps.count) == (result is some(span) and span.has(steps.count))
+  }
+
+  claim if result is some(span) { not span.is_empty() }
+
   :consistent(values) = decide(edit near, unknown.study, unknown.others) else return none
   misprint = unknown.printed.value().mul(values.denominator)
   away: Way = if values.numerators[unknown.at].compare(misprint) > 0 { :up } else { :down }
   nearest = unknown.last_to_fit(edit near, away.opposite()) else panic("the figure fits as it is")
-  match (away, unknown.last_to_fit(edit far, away)) {
+  last = unknown.last_to_fit(edit far, away)
+  prove every steps: Steps {
+    if away.passes(steps.count, nearest.value())
+        and (last is none or (last is some(end) and away.passes(end.value(), steps.count))) {
+      unknown.fits(steps.count)
+    }
+  } by {
+    if last is some(end) {
+      no_gaps(unknown, away, nearest.value(), steps.count, end.value())
+    } else {
+      no_end(unknown, away, nearest.value(), steps.count)
+    }
+  }
+
+  prove if last is some(end) { not away.passes(nearest.value(), end.value()) } by {
+    prove unknown.fits(Steps { count: nearest.value() }.count)
+  }
+
+  match (away, last) {
     (:up, some(furthest)) => :between(nearest, furthest)
     (:down, some(furthest)) => :between(furthest, nearest)
     (:up, none) => :or_more(nearest)
@@ -58,9 +171,25 @@ fn span_for(edit near: Solver, edit far: Solver, unknown: Unknown) -> Span? {
   }
 }
 
+spec fn Unknown.goes_on(self, way: Way) -> Bool {
+  any direction: Point {
+    direction.denominator == 0
+      and @study.extends_to(@others, direction)
+      and way.passes(direction.numerator(@at), 0)
+  }
+}
+
 // Returns the furthest number of steps this way that the figure could be printed as, or none if
 // there's no end.
 fn Unknown.last_to_fit(self, edit solver: Solver, way: Way) -> Integer? {
+  claim if result is some(last) {
+    @fits(last.value()) and every steps: Steps {
+      if way.passes(steps.count, last.value()) { not @fits(steps.count) }
+    }
+  } else {
+    @goes_on(way)
+  }
+
   end = solver.furthest(@study, @others, @at, way.sign) else {
     if not @is_endless(solver, way) { panic("the solver missed an end") }
     return none
@@ -69,20 +198,85 @@ fn Unknown.last_to_fit(self, edit solver: Solver, way: Way) -> Integer? {
   last = @printed.for_value(end.numerator, end.denominator)
   next = Printed { ..last, steps: last.steps.add_int(way.sign) }
   if not @can_be_in(edit solver, last.interval()) { panic("the solver's end is too far") }
-  if @can_be_in(edit solver, next.interval().extended(way)) {
-    panic("the solver's end is too near")
-  }
-
+  if @can_be_in(edit solver, next.onward(way)) { panic("the solver's end is too near") }
   last.steps
 }
 
 fn Unknown.can_be_in(self, edit solver: Solver, range: Interval) -> Bool {
+  claim result == any point: Point {
+    @study.is_fit_by(@others, point) and range.has(point.at(@at))
+  }
+
   decide(edit solver, @study.narrowed(@at, range), @others) is :consistent(_)
 }
 
 // This takes a solver of its own, since a direction is no place to start the next search from.
 fn Unknown.is_endless(self, take solver: Solver, way: Way) -> Bool {
+  claim if result { @goes_on(way) }
+
   step = End { at: Integer.from_int(way.sign) }
   directions = @study.directions().narrowed(@at, Interval { low: step, high: step })
-  decide(edit solver, directions, @others) is :consistent(_)
+  :consistent(values) = decide(edit solver, directions, @others) else return false
+  spec direction = Point { ..values.point(), denominator: 0 }
+  prove @study.extends_to(@others, direction) and way.passes(direction.numerator(@at), 0)
+  true
+}
+
+proof fn no_gaps(unknown: Unknown, way: Way, first: Int, steps: Int, last: Int) {
+  require unknown.fits(first), unknown.fits(last), way.passes(steps, first), way.passes(last, steps)
+  claim unknown.fits(steps)
+
+  prove every to: Point {
+    if unknown.study.is_fit_by(unknown.others, to)
+        and unknown.printed.would_print(to.at(unknown.at), last) {
+      unknown.fits(steps)
+    }
+  } by {
+    rounding.rounding_keeps_order(unknown.printed, to.at(unknown.at), last, steps)
+    fits_on_the_way(unknown, way, first, steps, to)
+  }
+}
+
+proof fn no_end(unknown: Unknown, way: Way, first: Int, steps: Int) {
+  require unknown.fits(first), unknown.goes_on(way), way.passes(steps, first)
+  claim unknown.fits(steps)
+
+  prove every to: Point {
+    if to.denominator == 0
+        and unknown.study.extends_to(unknown.others, to)
+        and way.passes(to.numerator(unknown.at), 0) {
+      unknown.fits(steps)
+    }
+  } by {
+    fits_on_the_way(unknown, way, first, steps, to)
+  }
+}
+
+proof fn fits_on_the_way(unknown: Unknown, way: Way, first: Int, steps: Int, to: Point) {
+  spec ticks = unknown.printed.ticks_in(steps)
+
+  require unknown.fits(first),
+    way.passes(steps, first),
+    unknown.study.extends_to(unknown.others, to)
+  require way.passes(to.numerator(unknown.at), ticks * to.denominator)
+
+  claim unknown.fits(steps)
+
+  prove every from: Point {
+    if unknown.study.is_fit_by(unknown.others, from)
+        and unknown.printed.would_print(from.at(unknown.at), first) {
+      mixing.reaches(unknown.study, unknown.others, unknown.at, ticks)
+    }
+  } by {
+    rounding.rounding_keeps_order(unknown.printed, from.at(unknown.at), first, steps)
+    mixing.reaches_what_is_between(unknown.study, unknown.others, unknown.at, ticks, way, from, to)
+  }
+
+  prove every point: Point {
+    if point.denominator > 0 and point.numerator(unknown.at) == ticks * point.denominator {
+      unknown.printed.would_print(point.at(unknown.at), steps)
+    }
+  } by {
+    rounding.whole_steps_print_as_they_are(unknown.printed, point.at(unknown.at), steps)
+  }
 }

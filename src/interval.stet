@@ -16,6 +16,11 @@ pub fn Way.opposite(self) -> Way {
   if self is :up { :down } else { :up }
 }
 
+// Whether `a` is further this way than `b`.
+pub spec fn Way.passes(self, a: Int, b: Int) -> Bool {
+  if self is :up { a > b } else { a < b }
+}
+
 pub spec fn End.is_below(self, x: Ratio) -> Bool {
   at = @at.value() * x.denominator
   at < x.numerator or (at == x.numerator and not @is_open)
@@ -29,6 +34,12 @@ pub spec fn End.is_above(self, x: Ratio) -> Bool {
 pub spec fn Interval.has(self, x: Ratio) -> Bool {
   (if @low is some(low) { low.is_below(x) } else { true })
     and (if @high is some(high) { high.is_above(x) } else { true })
+}
+
+// Whether `x` is in the interval or on one of its ends.
+pub spec fn Interval.touches(self, x: Ratio) -> Bool {
+  (if @low is some(low) { low.at.value() * x.denominator <= x.numerator } else { true })
+    and (if @high is some(high) { x.numerator <= high.at.value() * x.denominator } else { true })
 }
 
 // Returns whether the fraction is in the interval. Its denominator has to be positive.

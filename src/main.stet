@@ -63,13 +63,25 @@ fn main() -> u8 {
   }
 
   claim before io.write_stdout(printed) {
-    any paper.read(_) returned file {
-      any audit.examine(examined) returned verdict {
-        any report.describe(described, shown) returned words {
+    any cli.read<Options>(_) returned asked {
+      any paper.read(_) returned file {
+        any audit.examine(examined) returned verdict {
           identical(examined, file)
-            and identical(described, file)
-            and identical(shown, verdict)
-            and printed == words
+            and if asked.all and verdict is :conflict(found) {
+              any audit.find_all(searched, first) returned findings {
+                any report.describe_all(described, shown) returned words {
+                  identical(searched, file)
+                    and identical(first, found)
+                    and identical(described, file)
+                    and identical(shown, findings)
+                    and printed == words
+                }
+              }
+            } else {
+              any report.describe(described, shown) returned words {
+                identical(described, file) and identical(shown, verdict) and printed == words
+              }
+            }
         }
       }
     }

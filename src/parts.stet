@@ -79,8 +79,15 @@ fn Part.cut(whole: Study, members: Members) -> Part {
   quantities = members.quantities.keys().map(at => whole.quantities[at])
   equations =
     members.equations.keys().map(at => renumbered(whole.equations[at], members.quantities))
-  study = Study.new(quantities, equations)
-  Part { lines: study.lines(), study }
+  prove every line: Int {
+    study.figures_on(line, quantities) + study.equations_on(line, equations) <= 1
+  } by {
+    study.count_statements(line, whole.quantities, whole.equations)
+    study.count_statements(line, quantities, equations)
+  }
+
+  piece = Study.new(quantities, equations)
+  Part { lines: piece.lines(), study: piece }
 }
 
 fn renumbered(equation: Equation, places: Set<Size>) -> Equation {

@@ -1,6 +1,7 @@
 // What a rounded figure says about the value behind it.
 import big { Integer }
-import ./interval { End, Interval }
+import ./interval { End, Interval, Way }
+import ./meaning { Steps }
 import ./ratio { Ratio }
 
 // A figure that was printed as a whole number of steps: 45.2 is 452 steps of 0.1. It keeps half of
@@ -17,10 +18,20 @@ pub spec fn Printed.is_rounding_of(self, x: Ratio) -> Bool {
   )
 }
 
+// Whether `x` would be printed as this many steps, with the same step and rule.
+pub spec fn Printed.would_print(self, x: Ratio, steps: Int) -> Bool {
+  big.is_rounded_quotient(steps, x.numerator, x.denominator * 2 * @half_step.value(), @rule)
+}
+
+// What this many steps come to.
+pub spec fn Printed.ticks_in(self, steps: Int) -> Int { steps * 2 * @half_step.value() }
+
 pub fn Printed.value(self) -> Integer { @steps.mul_int(2).mul(@half_step) }
 
 // Returns how the fraction would be printed, with the same step and rule.
 pub fn Printed.for_value(self, numerator: Integer, denominator: Integer) -> Printed {
+  claim result.half_step == @half_step and result.rule == @rule
+
   steps = numerator.div_rounded(denominator.mul(@half_step).mul_int(2), @rule)
   Printed { ..self, steps: steps else panic("the denominator is zero") }
 }
@@ -49,6 +60,40 @@ pub fn Printed.interval(self) -> Interval {
   }
 
   Interval { low, high }
+}
+
+// Returns a range with all the values that are printed like this, or as any number further this
+// way.
+pub fn Printed.onward(self, way: Way) -> Interval {
+  claim every x: Ratio {
+    every steps: Steps {
+      if x.denominator > 0
+          and @would_print(x, steps.count)
+          and not way.passes(@steps.value(), steps.count) {
+        result.has(x)
+      }
+    }
+  }
+
+  range = @interval()
+  prove range.has(Ratio.whole(@ticks_in(@steps.value()))) by {
+    whole_steps_print_as_they_are(self, Ratio.whole(@ticks_in(@steps.value())), @steps.value())
+  }
+
+  onward = range.extended(way)
+  prove every x: Ratio {
+    every steps: Steps {
+      if x.denominator > 0
+          and @would_print(x, steps.count)
+          and way.passes(steps.count, @steps.value()) {
+        onward.has(x)
+      }
+    }
+  } by {
+    rounding_keeps_order(self, x, steps.count, @steps.value())
+  }
+
+  onward
 }
 
 type Side = below | above
@@ -108,4 +153,16 @@ pub proof fn equals_round_alike(a: Ratio, b: Ratio, steps: Int, rule: Round) {
   ratio.equals_compare_alike(a, b, steps + 1)
   ratio.equals_compare_alike(a.times(Ratio.whole(2)), b.times(Ratio.whole(2)), 2 * steps - 1)
   ratio.equals_compare_alike(a.times(Ratio.whole(2)), b.times(Ratio.whole(2)), 2 * steps + 1)
+}
+
+// Rounding never passes over a whole number of steps.
+pub proof fn rounding_keeps_order(printed: Printed, x: Ratio, steps: Int, other: Int) {
+  require x.denominator > 0, printed.would_print(x, steps)
+  claim if steps < other { x.numerator < printed.ticks_in(other) * x.denominator }
+  claim if steps > other { x.numerator > printed.ticks_in(other) * x.denominator }
+}
+
+pub proof fn whole_steps_print_as_they_are(printed: Printed, x: Ratio, steps: Int) {
+  require x.denominator > 0, x.numerator == printed.ticks_in(steps) * x.denominator
+  claim printed.would_print(x, steps)
 }

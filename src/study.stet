@@ -86,6 +86,35 @@ pub spec fn Study.agrees(self, lines: Set<Int>) -> Bool {
   any point: Point { @is_fit_by(lines, point) }
 }
 
+// Whether the figure on this line would be printed as this many steps, if it had the value `x`.
+pub spec fn Quantity.would_print(self, x: Ratio, line: Int, steps: Int) -> Bool {
+  if @figure is some(figure) and figure.line == line {
+    figure.printed.would_print(x, steps)
+  } else {
+    true
+  }
+}
+
+pub spec fn Study.would_print(self, point: Point, line: Int, steps: Int) -> Bool {
+  every at, quantity in @quantities { quantity.would_print(point.at(at), line, steps) }
+}
+
+// Whether the statements on the other lines agree with the figure on this one, if it's printed as
+// this many steps.
+pub spec fn Study.agrees_if_printed(self, others: Set<Int>, line: Int, steps: Int) -> Bool {
+  any point: Point {
+    @is_fit_by(others, point) and @would_print(point, line, steps)
+  }
+}
+
+pub spec fn Study.has_figure_on(self, line: Int) -> Bool {
+  any quantity in @quantities { quantity.is_printed_on(line) }
+}
+
+pub spec fn Study.has_no_figures(self) -> Bool {
+  every quantity in @quantities { quantity.figure is none }
+}
+
 // Whether each printed figure has exactly its printed value, as if nothing had been rounded.
 pub spec fn Study.is_as_printed(self, point: Point) -> Bool {
   every at, quantity in @quantities { quantity.is_as_printed(point.at(at)) }
@@ -167,6 +196,9 @@ fn Quantity.unrounded(self) -> Quantity {
 // Returns the study with the figures on these lines turned into limits, and the rest dropped. That
 // saves working out their ranges for each question that's asked of it.
 pub fn Study.holding(self, lines: Set<Int>) -> Study {
+  claim result.has_no_figures() and result.quantities.size == @quantities.size
+  claim every point: Point { result.is_fit_by(lines, point) == @is_fit_by(lines, point) }
+
   Study.new(
     @quantities.map(quantity => Quantity { limits: quantity.range(lines) }),
     copy @equations,
@@ -175,14 +207,38 @@ pub fn Study.holding(self, lines: Set<Int>) -> Study {
 
 // Returns the study with one quantity's limits narrowed to the range.
 pub fn Study.narrowed(self, at: Size, range: Interval) -> Study {
+  require at < @quantities.size
+  claim every lines: Set<Int> {
+    every point: Point {
+      result.is_fit_by(lines, point) == (@is_fit_by(lines, point) and range.has(point.at(at)))
+    }
+  }
+
   var quantities = copy @quantities
   quantities[at].limits = quantities[at].limits.intersection(range)
   Study.new(quantities, copy @equations)
 }
 
+// Whether the point would fit if each open limit were closed. Its denominator may be zero, and then
+// it stands for a direction that has no end. The figures are ignored.
+pub spec fn Study.extends_to(self, lines: Set<Int>, point: Point) -> Bool {
+  point.denominator >= 0
+    and (every at, quantity in @quantities { quantity.limits.touches(point.at(at)) })
+    and every equation in @equations {
+      if lines.has(equation.line) { equation.total(point) == 0 }
+    }
+}
+
 // Returns a study of directions. Values that are within this study's limits and satisfy its
 // equations still do when any amount of a direction is added to them.
 pub fn Study.directions(self) -> Study {
+  claim result.quantities.size == @quantities.size
+  claim every lines: Set<Int> {
+    every point: Point {
+      if result.is_fit_by(lines, point) { @extends_to(lines, Point { ..point, denominator: 0 }) }
+    }
+  }
+
   quantities = @quantities.map(quantity => Quantity { limits: quantity.limits.directions() })
   Study.new(quantities, copy @equations)
 }
@@ -229,4 +285,58 @@ pub proof fn equals_are_allowed_alike(quantity: Quantity, lines: Set<Int>, a: Ra
     spec step = Ratio.whole(2 * printed.half_step.value())
     rounding.equals_round_alike(a.over(step), b.over(step), printed.steps.value(), printed.rule)
   }
+}
+
+// Whether any two statements on this line are the same one.
+pub spec fn is_unshared(line: Int, quantities: [Quantity], equations: [Equation]) -> Bool {
+  has_one_figure_at_most(line, quantities)
+    and has_one_equation_at_most(line, equations)
+    and not (quantities.any(it => it.is_printed_on(line)) and equations.any(it => it.line == line))
+}
+
+pub spec fn has_one_figure_at_most(line: Int, quantities: [Quantity]) -> Bool {
+  every at, quantity in quantities {
+    every before, earlier in quantities {
+      not (before < at and quantity.is_printed_on(line) and earlier.is_printed_on(line))
+    }
+  }
+}
+
+pub spec fn has_one_equation_at_most(line: Int, equations: [Equation]) -> Bool {
+  every at, equation in equations {
+    every before, earlier in equations {
+      not (before < at and equation.line == line and earlier.line == line)
+    }
+  }
+}
+
+pub proof fn count_statements(line: Int, quantities: [Quantity], equations: [Equation]) {
+  claim (figures_on(line, quantities) + equations_on(line, equations) <= 1)
+    == is_unshared(line, quantities, equations)
+
+  count_figures(line, quantities)
+  count_equations(line, equations)
+}
+
+proof fn count_figures(line: Int, quantities: [Quantity]) {
+  claim (figures_on(line, quantities) > 0) == quantities.any(it => it.is_printed_on(line))
+  claim (figures_on(line, quantities) <= 1) == has_one_figure_at_most(line, quantities)
+
+  if quantities.size > 0 { count_figures(line, quantities[..quantities.size - 1]) }
+}
+
+proof fn count_equations(line: Int, equations: [Equation]) {
+  claim (equations_on(line, equations) > 0) == equations.any(it => it.line == line)
+  claim (equations_on(line, equations) <= 1) == has_one_equation_at_most(line, equations)
+
+  if equations.size > 0 { count_equations(line, equations[..equations.size - 1]) }
+}
+
+pub proof fn figure_is_alone(study: Study, at: Int, line: Int) {
+  require 0 <= at < study.quantities.size, study.quantities[at].is_printed_on(line)
+  claim every other, quantity in study.quantities {
+    other == at or not quantity.is_printed_on(line)
+  }
+
+  count_statements(line, study.quantities, study.equations)
 }
