@@ -2,21 +2,60 @@
 // check of the solver's evidence reads a whole study, so it's far quicker to ask about one part.
 //
 // Parts may share sizes and numbers, since those have the same value in each.
-import ./study { Equation, Quantity, Study, Term }
+part proofs/parts
+
+import ./ratio { Ratio }
+import ./study { Equation, Point, Quantity, Study, Term }
 
 pub type Part {
   pub readonly study: Study,
   // The lines of its statements.
   pub readonly lines: Set<Int>,
+  // Where each of its quantities and equations is in the whole study.
+  places: ProofOnly<List<Size>>,
+  rows: ProofOnly<List<Size>>,
+}
+  claim every line: Int { @lines.has(line) == @study.has_statement_on(line) }
+
+// Whether it's a copy of some of the whole, and no other equation uses its quantities that can
+// vary.
+pub spec fn Part.is_cut_from(self, whole: Study) -> Bool {
+  @places.size == @study.quantities.size
+    and @rows.size == @study.equations.size
+    and (every at, place in @places {
+      place < whole.quantities.size
+        and @study.quantities[at] == whole.quantities[place]
+        and @places.find(place) == at
+    })
+    and (every at, row in @rows {
+      row < whole.equations.size
+        and is_renumbered(@study.equations[at], whole.equations[row], @places)
+    })
+    and every row, equation in whole.equations {
+      @rows.has(row) or every term in equation.terms {
+        not @places.has(term.quantity) or is_fixed(whole.quantities[term.quantity])
+      }
+    }
+}
+
+spec fn is_renumbered(inner: Equation, outer: Equation, places: [Size]) -> Bool {
+  inner.line == outer.line
+    and inner.terms.size == outer.terms.size
+    and every at, term in inner.terms {
+      term.weight == outer.terms[at].weight
+        and places.get(term.quantity) == outer.terms[at].quantity
+    }
 }
 
 // Each statement is in one of the parts.
 pub fn split(whole: Study) -> List<Part> {
+  claim every part in result { part.is_cut_from(whole) }
+
   users = users_of_quantities(whole)
   var parts = List<Part>(), placed = Set<Int>()
   for (line, seed) in take seeds(whole) {
     if placed.has(line) { continue }
-    part = Part.cut(whole, seed.grown(whole, users))
+    part = Part.cut(whole, users, seed.grown(whole, users))
     placed.add_all(part.lines)
     parts.push(part)
   }
@@ -44,11 +83,26 @@ fn seeds(whole: Study) -> List<(Int, Members)> {
   found
 }
 
+spec fn lists_users(users: [List<Size>], whole: Study, count: Int) -> Bool {
+  users.size == whole.quantities.size and every row, equation in whole.equations {
+    row >= count or every term in equation.terms { users[term.quantity].has(row) }
+  }
+}
+
 // For each quantity, the equations that have it as a term.
 fn users_of_quantities(whole: Study) -> List<List<Size>> {
+  claim lists_users(result, whole, whole.equations.size)
+
   var users = List.filled(whole.quantities.size, List<Size>())
   for at, equation in whole.equations {
-    for term in equation.terms { users[term.quantity].push(at) }
+    invariant lists_users(users, whole, at)
+
+    for done, term in equation.terms {
+      invariant lists_users(users, whole, at)
+      invariant every earlier in equation.terms[..done] { users[earlier.quantity].has(at) }
+
+      users[term.quantity].push(at)
+    }
   }
 
   users
@@ -75,7 +129,17 @@ fn Members.grown(take self, whole: Study, users: [List<Size>]) -> Members {
   members
 }
 
-fn Part.cut(whole: Study, members: Members) -> Part {
+fn Part.cut(whole: Study, users: [List<Size>], members: Members) -> Part {
+  proved require lists_users(users, whole, whole.equations.size)
+  claim result.is_cut_from(whole)
+
+  for at in members.quantities {
+    if not is_fixed(whole.quantities[at])
+        and not users[at].all(user => members.equations.has(user)) {
+      panic("the part is tied to another")
+    }
+  }
+
   quantities = members.quantities.keys().map(at => whole.quantities[at])
   equations =
     members.equations.keys().map(at => renumbered(whole.equations[at], members.quantities))
@@ -87,10 +151,17 @@ fn Part.cut(whole: Study, members: Members) -> Part {
   }
 
   piece = Study.new(quantities, equations)
-  Part { lines: piece.lines(), study: piece }
+  Part {
+    lines: piece.lines(),
+    study: piece,
+    places: proof_only(members.quantities.keys()),
+    rows: proof_only(members.equations.keys()),
+  }
 }
 
 fn renumbered(equation: Equation, places: Set<Size>) -> Equation {
+  claim is_renumbered(result, equation, places.keys())
+
   terms = equation.terms.map(term => Term {
     weight: term.weight,
     quantity: places.position(term.quantity) else panic("the part lacks one of its terms"),

@@ -287,6 +287,16 @@ pub proof fn equals_are_allowed_alike(quantity: Quantity, lines: Set<Int>, a: Ra
   }
 }
 
+pub proof fn equals_print_alike(quantity: Quantity, a: Ratio, b: Ratio, line: Int, steps: Int) {
+  require a.equals(b)
+  claim quantity.would_print(a, line, steps) == quantity.would_print(b, line, steps)
+
+  if quantity.figure is some(Figure { printed, .. }) {
+    spec step = Ratio.whole(2 * printed.half_step.value())
+    rounding.equals_round_alike(a.over(step), b.over(step), steps, printed.rule)
+  }
+}
+
 // Whether any two statements on this line are the same one.
 pub spec fn is_unshared(line: Int, quantities: [Quantity], equations: [Equation]) -> Bool {
   has_one_figure_at_most(line, quantities)

@@ -104,8 +104,8 @@ def run(program, study, fault, call, *options):
 
 with tempfile.TemporaryDirectory() as name:
     folder = Path(name)
-    for source in (Path(__file__).resolve().parent.parent / "src").glob("*.stet"):
-        shutil.copy(source, folder)
+    source = Path(__file__).resolve().parent.parent / "src"
+    shutil.copytree(source, folder, ignore=shutil.ignore_patterns("*.tests"), dirs_exist_ok=True)
     (folder / "simplex.stet").rename(folder / "honest.stet")
     (folder / "simplex.stet").write_text(FAULTY_SOLVER)
     subprocess.run(["stet", "build", "main.stet", "--dev", "-o", "faulty"], cwd=folder, check=True)
