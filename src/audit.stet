@@ -2,7 +2,20 @@
 import ./findings { Finding }
 import ./meaning { can_be_true }
 import ./paper { Paper }
+import ./syntax { Line }
 import ./verdict { Verdict }
+
+// Whether these are the file's statements, no values make them all true, and without any one of
+// them the others can all be true.
+spec fn is_minimal_conflict(conflict: Set<Int>, lines: [Line]) -> Bool {
+  (every line in conflict { meaning.has_statement_on(line, lines) })
+    and not can_be_true(lines, conflict)
+    and every dropped in conflict {
+      every rest: Set<Int> {
+        if conflict.has_all(rest) and not rest.has(dropped) { can_be_true(lines, rest) }
+      }
+    }
+}
 
 pub fn examine(paper: Paper) -> Verdict {
   // Values that are offered make all the statements true at once, whichever you pick.
@@ -30,5 +43,35 @@ pub fn examine(paper: Paper) -> Verdict {
 
 // `first` is the conflict that `examine` found.
 pub fn find_all(paper: Paper, first: Set<Int>) -> List<Finding> {
-  findings.find_all(paper.study, first)
+  proved require verdict.is_minimal_conflict(paper.study, first)
+  claim any finding in result { finding.conflict == first }
+
+  // Each conflict is real and minimal, and no two share a statement.
+  claim every finding in result { is_minimal_conflict(finding.conflict, paper.lines) }
+  claim findings.are_separate(result)
+
+  // Without them, the rest agree.
+  claim every rest: Set<Int> {
+    if every line in rest {
+      meaning.has_statement_on(line, paper.lines) and not findings.accuses(result, line)
+    } {
+      can_be_true(paper.lines, rest)
+    }
+  }
+
+  found = findings.find_all(paper.study, first)
+  prove every finding in found { is_minimal_conflict(finding.conflict, paper.lines) } by {
+    conflict_is_the_files(paper, finding.conflict)
+  }
+
+  found
+}
+
+proof fn conflict_is_the_files(paper: Paper, conflict: Set<Int>) {
+  require verdict.is_minimal_conflict(paper.study, conflict)
+  claim is_minimal_conflict(conflict, paper.lines)
+
+  prove every kept: Set<Int> {
+    if paper.study.agrees(kept) { can_be_true(paper.lines, kept) }
+  }
 }

@@ -63,26 +63,34 @@ fn main() -> u8 {
   }
 
   claim before io.write_stdout(printed) {
-    any cli.read<Options>(_) returned asked {
-      any paper.read(_) returned file {
-        any audit.examine(examined) returned verdict {
+    audit.find_all called or any paper.read(_) returned file {
+      any audit.examine(examined) returned verdict {
+        any report.describe(described, shown) returned words {
           identical(examined, file)
-            and if asked.all and verdict is :conflict(found) {
-              any audit.find_all(searched, first) returned findings {
-                any report.describe_all(described, shown) returned words {
-                  identical(searched, file)
-                    and identical(first, found)
-                    and identical(described, file)
-                    and identical(shown, findings)
-                    and printed == words
-                }
-              }
-            } else {
-              any report.describe(described, shown) returned words {
-                identical(described, file) and identical(shown, verdict) and printed == words
-              }
-            }
+            and identical(described, file)
+            and identical(shown, verdict)
+            and printed == words
         }
+      }
+    }
+  }
+
+  // Only `--all` looks for more conflicts. It starts from that verdict, and reports what it finds.
+  claim before audit.find_all(searched, first) {
+    (any cli.read<Options>(_) returned asked { asked.all }) and any paper.read(_) returned file {
+      any audit.examine(examined) returned verdict {
+        identical(examined, file)
+          and identical(searched, file)
+          and verdict is :conflict(found)
+          and found == first
+      }
+    }
+  }
+
+  claim before io.write_stdout(printed) {
+    audit.find_all never called or any audit.find_all(searched, _) returned findings {
+      any report.describe_all(described, shown) returned words {
+        identical(described, searched) and identical(shown, findings) and printed == words
       }
     }
   }

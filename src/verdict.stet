@@ -12,16 +12,20 @@ pub spec fn agrees_without(study: Study, lines: Set<Int>, dropped: Int) -> Bool 
   }
 }
 
+// Whether these are statements that no values fit, and all of them are needed for that.
+pub spec fn is_minimal_conflict(study: Study, lines: Set<Int>) -> Bool {
+  (every line in lines { study.has_statement_on(line) })
+    and not study.agrees(lines)
+    and every dropped in lines { agrees_without(study, lines, dropped) }
+}
+
 pub fn judge(study: Study) -> Verdict {
   // Values that are offered make every statement true.
   claim if result is :consistent(values) { study.is_fit_by(study.lines(), values.point()) }
 
   // A conflict is made of the study's statements, no values fit it, and it needs all of them.
   claim if result is :conflict(lines) {
-    study.lines().has_all(lines)
-      and (every line in lines { study.has_statement_on(line) })
-      and not study.agrees(lines)
-      and every dropped in lines { agrees_without(study, lines, dropped) }
+    study.lines().has_all(lines) and is_minimal_conflict(study, lines)
   }
 
   // The harm: a study whose figures could all be true is never accused.
