@@ -1,6 +1,7 @@
 // The verdict on a file, with the rules in NOTES.md stated about the file's own lines.
+import ./correction
 import ./findings { Finding }
-import ./meaning { can_be_true }
+import ./meaning { Steps, can_be_true }
 import ./paper { Paper }
 import ./syntax { Line }
 import ./verdict { Verdict }
@@ -41,6 +42,23 @@ pub fn examine(paper: Paper) -> Verdict {
   verdict.judge(paper.study)
 }
 
+// Whether `others` has all of the file's statements but the corrected figure and the other
+// conflicts.
+spec fn are_the_others(
+  others: Set<Int>,
+  corrected: Int,
+  finding: Finding,
+  all: [Finding],
+  lines: [Line],
+) -> Bool {
+  every line: Int {
+    others.has(line)
+      == (meaning.has_statement_on(line, lines)
+        and line != corrected
+        and (finding.conflict.has(line) or not findings.accuses(all, line)))
+  }
+}
+
 // `first` is the conflict that `examine` found.
 pub fn find_all(paper: Paper, first: Set<Int>) -> List<Finding> {
   proved require verdict.is_minimal_conflict(paper.study, first)
@@ -56,6 +74,30 @@ pub fn find_all(paper: Paper, first: Set<Int>) -> List<Finding> {
       meaning.has_statement_on(line, paper.lines) and not findings.accuses(result, line)
     } {
       can_be_true(paper.lines, rest)
+    }
+  }
+
+  // Only a conflict's printed figures are corrected, and each that's listed has a value.
+  claim every finding in result {
+    every it in finding.corrections {
+      finding.conflict.has(it.line)
+        and meaning.has_figure_on(it.line, paper.lines)
+        and not it.span.is_empty()
+    }
+  }
+
+  // Every correction works, and none is missed.
+  claim every finding in result {
+    every line in finding.conflict {
+      every others: Set<Int> {
+        if meaning.has_figure_on(line, paper.lines)
+            and are_the_others(others, line, finding, result, paper.lines) {
+          every steps: Steps {
+            correction.offers(finding.corrections, line, steps.count)
+              == meaning.can_be_true_if_printed(paper.lines, others, line, steps.count)
+          }
+        }
+      }
     }
   }
 

@@ -140,3 +140,49 @@ pub spec fn World.fits(self, lines: [Line], kept: Set<Int>) -> Bool {
 pub spec fn can_be_true(lines: [Line], kept: Set<Int>) -> Bool {
   any world: World { world.fits(lines, kept) }
 }
+
+// Whether `x` would be printed as this many of the figure's steps.
+pub spec fn rounds_to_steps(x: Ratio, rounded: Rounded, rule: Round, steps: Int) -> Bool {
+  exact = x.over(step_size(rounded))
+  big.is_rounded_quotient(steps, exact.numerator, exact.denominator, rule)
+}
+
+// The same for a declaration, which says nothing if its figure wasn't printed.
+pub spec fn would_print(declaration: Declaration, x: Ratio, rule: Round?, steps: Int) -> Bool {
+  rounded = declaration.rounded else return true
+  rule is some(stated) and rounds_to_steps(x, rounded, stated, steps)
+}
+
+pub spec fn World.would_print(self, entry: Entry, rule: Round?, steps: Int) -> Bool {
+  :figure(declaration) = entry else return true
+  would_print(declaration, @named(declaration.name), rule, steps)
+}
+
+pub spec fn World.would_print_first(
+  self,
+  count: Int,
+  lines: [Line],
+  number: Int,
+  steps: Int,
+) -> Bool {
+  every at in 0..min(count, lines.size) {
+    lines[at].number != number or @would_print(lines[at].entry, rule_above(lines, at), steps)
+  }
+}
+
+pub spec fn has_figure_on(number: Int, lines: [Line]) -> Bool {
+  any line in lines { line.number == number and is_printed_figure(line.entry) }
+}
+
+// Whether the other statements could be true, had the figure on line `number` been printed as this
+// many steps, with the same kind, step and rule.
+pub spec fn can_be_true_if_printed(
+  lines: [Line],
+  others: Set<Int>,
+  number: Int,
+  steps: Int,
+) -> Bool {
+  any world: World {
+    world.fits(lines, others) and world.would_print_first(lines.size, lines, number, steps)
+  }
+}

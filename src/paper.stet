@@ -1,5 +1,5 @@
 // Turns the lines of a file into a study, and keeps the names and words that a report needs.
-import ./meaning { World }
+import ./meaning { Steps, World }
 import ./relationships
 import ./study { Equation, Point, Study, Values }
 import ./symbols { Label, Symbols }
@@ -36,6 +36,22 @@ pub type Paper {
       }
     }
   }
+  // All that is still so when a figure is printed differently.
+  claim every number: Int {
+    @study.has_figure_on(number) == meaning.has_figure_on(number, @lines)
+  }
+  claim reprints_alike(@study, @lines)
+
+pub spec fn reprints_alike(built: Study, lines: [Line]) -> Bool {
+  every others: Set<Int> {
+    every number: Int {
+      every steps: Steps {
+        built.agrees_if_printed(others, number, steps.count)
+          == meaning.can_be_true_if_printed(lines, others, number, steps.count)
+      }
+    }
+  }
+}
 
 // What the values give each name, in the file's own units.
 pub spec fn Paper.world_of(self, values: Values) -> World {
@@ -94,6 +110,13 @@ pub fn read(source: Str) -> Paper {
     )
   }
 
+  prove every number: Int {
+    built.has_figure_on(number) == meaning.has_figure_on(number, lines)
+  }
+
+  prove prints_first(lines.size, lines, symbol_table)
+  prove reprints_alike(built, lines) by { figures_reprint_alike(built, lines, symbol_table) }
+
   Paper {
     lines: proof_only(lines),
     study: built,
@@ -135,8 +158,79 @@ spec fn declares_first(count: Int, lines: [Line], known: Symbols) -> Bool {
   }
 }
 
+// Whether the figures have the steps and rules that the first `count` lines give them.
+spec fn prints_first(count: Int, lines: [Line], known: Symbols) -> Bool {
+  every number: Int {
+    every steps: Steps {
+      every world: World {
+        if world.denominator > 0 {
+          known.would_print(world, number, steps.count)
+            == world.would_print_first(count, lines, number, steps.count)
+        }
+      }
+    }
+  }
+}
+
+proof fn figures_reprint_alike(built: Study, lines: [Line], known: Symbols) {
+  require built.quantities == known.quantities, prints_first(lines.size, lines, known)
+  require every kept: Set<Int> {
+    every world: World {
+      if world.fits(lines, kept) { built.is_fit_by(kept, known.point_for(world)) }
+    }
+  }
+
+  require every kept: Set<Int> {
+    every point: Point {
+      if built.is_fit_by(kept, point) {
+        symbols.world_at(point, known.labels, known.ticks).fits(lines, kept)
+      }
+    }
+  }
+
+  claim reprints_alike(built, lines)
+
+  prove every others: Set<Int> {
+    every number: Int {
+      every steps: Steps {
+        every world: World {
+          if world.fits(lines, others)
+              and world.would_print_first(lines.size, lines, number, steps.count) {
+            built.agrees_if_printed(others, number, steps.count)
+          }
+        }
+      }
+    }
+  } by {
+    symbols.world_has_a_point(known, world)
+    symbols.pairs_print_alike(known, world, known.point_for(world), number, steps.count)
+  }
+
+  prove every others: Set<Int> {
+    every number: Int {
+      every steps: Steps {
+        every point: Point {
+          if built.is_fit_by(others, point) and built.would_print(point, number, steps.count) {
+            meaning.can_be_true_if_printed(lines, others, number, steps.count)
+          }
+        }
+      }
+    }
+  } by {
+    symbols.point_has_a_world(known, others, point)
+    symbols.pairs_print_alike(
+      known,
+      symbols.world_at(point, known.labels, known.ticks),
+      point,
+      number,
+      steps.count,
+    )
+  }
+}
+
 fn declare_names(lines: [Line]) -> Symbols {
   claim if succeeds { declares_first(lines.size, lines, result) }
+  claim if succeeds { prints_first(lines.size, lines, result) }
   claim if succeeds {
     every number: Int {
       study.figures_on(number, result.quantities) == figures_on(number, lines)
@@ -151,6 +245,7 @@ fn declare_names(lines: [Line]) -> Symbols {
 
     // Each line narrows the values by just what it declares.
     invariant declares_first(at, lines, known)
+    invariant prints_first(at, lines, known)
 
     known.declare(line, rule)
     if line.entry is :rounding(stated) { rule = stated }

@@ -4,6 +4,7 @@ import unicode
 import ./correction { Correction }
 import ./findings { Finding }
 import ./interval { End, Interval }
+import ./meaning
 import ./numeral { Numeral, exact_text, number_in, power_of_ten }
 import ./paper { Paper }
 import ./ratio { Ratio }
@@ -173,8 +174,11 @@ fn describe_correction(label: Label, correction: Correction) -> Text {
 
 // Writes this many of the figure's steps, with its decimal places, or its step's if that has more.
 fn as_printed(steps: Integer, rounded: Rounded) -> Text {
+  claim numeral.spells(result, Ratio.whole(steps.value()).times(meaning.step_size(rounded)))
+
   step = rounded.written_step()
   places = max(rounded.value.places, step.places)
+  proof big.exponents_add(10, places - step.places, step.places)
   Numeral { digits: steps.mul(step.padded(places)), places }.text()
 }
 

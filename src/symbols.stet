@@ -1,6 +1,6 @@
 // Gives a quantity to each name in a file, and to each number that's written in a relationship.
 import big { Integer }
-import ./meaning { World }
+import ./meaning { Steps, World }
 import ./numeral { Numeral }
 import ./ratio { Ratio }
 import ./study { Point, Quantity }
@@ -67,6 +67,13 @@ pub spec fn Symbols.allows(self, kept: Set<Int>, world: World) -> Bool {
   }
 }
 
+// Whether the world gives the figure on this line a value that's printed as this many steps.
+pub spec fn Symbols.would_print(self, world: World, line: Int, steps: Int) -> Bool {
+  every at, label in @labels {
+    @quantities[at].would_print(@ticks.count(world.named(label.name)), line, steps)
+  }
+}
+
 // The values that a point gives to the names, in the file's own units.
 pub spec fn world_at(point: Point, labels: [Label], ticks: Ticks) -> World {
   World {
@@ -112,6 +119,20 @@ pub fn Symbols.declare(edit self, line: Line, rule: Round?) {
           @allows(kept, world)
             == ((old self).allows(kept, world)
               and world.obeys(line.entry, rule, kept.has(line.number)))
+        }
+      }
+    }
+  }
+
+  claim if succeeds {
+    every number: Int {
+      every steps: Steps {
+        every world: World {
+          if world.denominator > 0 {
+            @would_print(world, number, steps.count)
+              == ((old self).would_print(world, number, steps.count)
+                and (line.number != number or world.would_print(line.entry, rule, steps.count)))
+          }
         }
       }
     }
@@ -282,5 +303,30 @@ pub proof fn pairs_are_allowed_alike(symbols: Symbols, kept: Set<Int>, world: Wo
   } by {
     spec value = world.of(symbols.operands[at])
     ticks.fixed_has_one_value(symbols.ticks, symbols.quantities[at], value, kept, value)
+  }
+}
+
+pub proof fn pairs_print_alike(
+  symbols: Symbols,
+  world: World,
+  point: Point,
+  line: Int,
+  steps: Int,
+) {
+  require symbols.pairs(world, point)
+  claim symbols.would_print(world, line, steps)
+    == every at, quantity in symbols.quantities { quantity.would_print(point.at(at), line, steps) }
+
+  prove every at, quantity in symbols.quantities {
+    quantity.would_print(point.at(at), line, steps)
+      == quantity.would_print(symbols.ticks.count(world.of(symbols.operands[at])), line, steps)
+  } by {
+    study.equals_print_alike(
+      quantity,
+      point.at(at),
+      symbols.ticks.count(world.of(symbols.operands[at])),
+      line,
+      steps,
+    )
   }
 }

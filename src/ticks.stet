@@ -2,7 +2,7 @@
 import big { Integer }
 import ./divisors { divide_exactly }
 import ./interval { End, Interval }
-import ./meaning
+import ./meaning { Steps }
 import ./numeral { Numeral, power_of_ten }
 import ./ratio { Ratio }
 import ./rounding { Printed }
@@ -62,6 +62,18 @@ pub fn Ticks.figure(self, line: Int, declaration: Declaration, rule: Round?) -> 
     }
   }
 
+  // It has the figure's step and rule, whatever value is printed.
+  claim if succeeds {
+    every steps: Steps {
+      every x: Ratio {
+        if x.denominator > 0 {
+          result.would_print(@count(x), line, steps.count)
+            == meaning.would_print(declaration, x, rule, steps.count)
+        }
+      }
+    }
+  }
+
   limits = @limits(declaration.kind)
   rounded = declaration.rounded else return Quantity { limits }
   stated = rule else fail Mistake {
@@ -91,6 +103,17 @@ fn Ticks.printed(self, line: Int, rounded: Rounded, rule: Round) -> Printed {
     }
   }
 
+  claim if succeeds {
+    every steps: Steps {
+      every x: Ratio {
+        if x.denominator > 0 {
+          result.would_print(@count(x), steps.count)
+            == meaning.rounds_to_steps(x, rounded, rule, steps.count)
+        }
+      }
+    }
+  }
+
   written = rounded.written_step()
   step = @of(written)
   if step.sign() <= 0 {
@@ -113,6 +136,17 @@ fn Ticks.printed(self, line: Int, rounded: Rounded, rule: Round) -> Printed {
       ticks_round_alike(self, x, rounded, printed)
     }
 
+    prove every other: Steps {
+      every x: Ratio {
+        if x.denominator > 0 {
+          printed.would_print(@count(x), other.count)
+            == meaning.rounds_to_steps(x, rounded, rule, other.count)
+        }
+      }
+    } by {
+      ticks_print_alike(self, x, rounded, printed, other.count)
+    }
+
     return printed
   }
 
@@ -132,7 +166,7 @@ proof fn ticks_round_alike(ticks: Ticks, x: Ratio, rounded: Rounded, printed: Pr
 
   claim printed.is_rounding_of(ticks.count(x)) == meaning.rounds_to(x, rounded, printed.rule)
 
-  prove every steps: meaning.Steps {
+  prove every steps: Steps {
     Ratio.whole(steps.count).times(size).equals(rounded.value.value())
       == (steps.count == printed.steps.value())
   } by {
@@ -146,13 +180,25 @@ proof fn ticks_round_alike(ticks: Ticks, x: Ratio, rounded: Rounded, printed: Pr
     )
   }
 
+  ticks_print_alike(ticks, x, rounded, printed, printed.steps.value())
+}
+
+proof fn ticks_print_alike(ticks: Ticks, x: Ratio, rounded: Rounded, printed: Printed, steps: Int) {
+  spec step = 2 * printed.half_step.value()
+  spec size = meaning.step_size(rounded)
+
+  require x.denominator > 0, ticks.count(size).equals(Ratio.whole(step))
+
+  claim printed.would_print(ticks.count(x), steps)
+    == meaning.rounds_to_steps(x, rounded, printed.rule, steps)
+
   spec in_ticks = Ratio {
     numerator: x.numerator * ticks.per_unit(),
     denominator: x.denominator * step,
   }
 
   prove size.numerator > 0
-  rounding.equals_round_alike(x.over(size), in_ticks, printed.steps.value(), printed.rule)
+  rounding.equals_round_alike(x.over(size), in_ticks, steps, printed.rule)
 }
 
 proof fn count_is_unique(
