@@ -112,8 +112,4 @@ pub fn find_all(paper: Paper, first: Set<Int>) -> List<Finding> {
 proof fn conflict_is_the_files(paper: Paper, conflict: Set<Int>) {
   require verdict.is_minimal_conflict(paper.study, conflict)
   claim is_minimal_conflict(conflict, paper.lines)
-
-  prove every kept: Set<Int> {
-    if paper.study.agrees(kept) { can_be_true(paper.lines, kept) }
-  }
 }

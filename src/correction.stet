@@ -79,17 +79,8 @@ pub fn corrections(
     _ = others.swap_remove(figure.line)
     proof figure_is_alone(study, at, figure.line)
     unknown = Unknown.new(study, others, at, figure)
-    spec before = found
     if span_for(edit solver, edit far, unknown) is some(span) {
       found.push(Correction { line: figure.line, span })
-    }
-
-    prove every line: Int {
-      every steps: Steps {
-        if line != figure.line {
-          offers(found, line, steps.count) == offers(before, line, steps.count)
-        }
-      }
     }
 
     prove every steps: Steps {
@@ -122,12 +113,6 @@ fn Unknown.new(whole: Study, others: Set<Int>, at: Size, figure: Figure) -> Unkn
   }
 
   proof figure_is_alone(whole, at, figure.line)
-  prove every point: Point {
-    every steps: Steps {
-      whole.would_print(point, figure.line, steps.count)
-        == figure.printed.would_print(point.at(at), steps.count)
-    }
-  }
 
   Unknown { study: whole.holding(others), others, at, printed: figure.printed }
 }
@@ -157,10 +142,6 @@ fn span_for(edit near: Solver, edit far: Solver, unknown: Unknown) -> Span? {
     } else {
       no_end(unknown, away, nearest.value(), steps.count)
     }
-  }
-
-  prove if last is some(end) { not away.passes(nearest.value(), end.value()) } by {
-    prove unknown.fits(Steps { count: nearest.value() }.count)
   }
 
   match (away, last) {
@@ -232,7 +213,6 @@ proof fn no_gaps(unknown: Unknown, way: Way, first: Int, steps: Int, last: Int) 
       unknown.fits(steps)
     }
   } by {
-    rounding.rounding_keeps_order(unknown.printed, to.at(unknown.at), last, steps)
     fits_on_the_way(unknown, way, first, steps, to)
   }
 }
@@ -268,15 +248,9 @@ proof fn fits_on_the_way(unknown: Unknown, way: Way, first: Int, steps: Int, to:
       mixing.reaches(unknown.study, unknown.others, unknown.at, ticks)
     }
   } by {
+    // The figure is short of `steps` at `from` and past it at `to`, so it's exactly that on the
+    // way.
     rounding.rounding_keeps_order(unknown.printed, from.at(unknown.at), first, steps)
     mixing.reaches_what_is_between(unknown.study, unknown.others, unknown.at, ticks, way, from, to)
-  }
-
-  prove every point: Point {
-    if point.denominator > 0 and point.numerator(unknown.at) == ticks * point.denominator {
-      unknown.printed.would_print(point.at(unknown.at), steps)
-    }
-  } by {
-    rounding.whole_steps_print_as_they_are(unknown.printed, point.at(unknown.at), steps)
   }
 }

@@ -85,10 +85,6 @@ pub fn find_all(study: Study, first: Set<Int>) -> List<Finding> {
     findings.push(explain(edit solvers[at], parts[at], proof_only(study), lines, rest))
   }
 
-  prove every line: Int {
-    accuses(findings, line) == any it in conflicts { it.lines.has(line) }
-  }
-
   findings
 }
 
@@ -192,9 +188,7 @@ proof fn conflict_holds_in_whole(part: Part, whole: Study, lines: Set<Int>, rest
   require part.lines.has_all(lines), is_minimal_conflict(part.study, lines)
   claim is_minimal_conflict(whole, lines)
 
-  prove every line in lines { whole.has_statement_on(line) } by {
-    parts.has_same_statement(part, whole, line)
-  }
+  prove every line in lines { whole.has_statement_on(line) }
 
   parts.part_follows_whole(part, whole, lines, lines, 0, 0)
   prove every fewer: Set<Int> {

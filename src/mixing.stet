@@ -28,10 +28,7 @@ pub proof fn reaches_what_is_between(
   // Each point is weighted by the other's distance from the goal.
   spec a = way.sign * (to.numerator(at) - ticks * to.denominator)
   spec b = way.sign * (ticks * from.denominator - from.numerator(at))
-  spec mixed = mix(a, from, b, to)
   mix_fits(study, lines, a, from, b, to)
-  prove mixed.numerator(at) == a * from.numerator(at) + b * to.numerator(at)
-  prove mixed.numerator(at) == ticks * mixed.denominator
 }
 
 spec fn mix(a: Int, p: Point, b: Int, q: Point) -> Point {
@@ -48,9 +45,6 @@ proof fn mix_fits(study: Study, lines: Set<Int>, a: Int, p: Point, b: Int, q: Po
   claim study.is_fit_by(lines, mix(a, p, b, q))
 
   spec mixed = mix(a, p, b, q)
-  prove every at in 0..study.quantities.size {
-    mixed.numerator(at) == a * p.numerator(at) + b * q.numerator(at)
-  }
 
   prove every at, quantity in study.quantities { quantity.limits.has(mixed.at(at)) } by {
     mix_is_inside(quantity.limits, a, p.at(at), b, q.at(at), mixed.at(at))

@@ -95,10 +95,7 @@ fn users_of_quantities(whole: Study) -> List<List<Size>> {
 
   var users = List.filled(whole.quantities.size, List<Size>())
   for at, equation in whole.equations {
-    invariant lists_users(users, whole, at)
-
     for done, term in equation.terms {
-      invariant lists_users(users, whole, at)
       invariant every earlier in equation.terms[..done] { users[earlier.quantity].has(at) }
 
       users[term.quantity].push(at)

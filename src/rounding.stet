@@ -76,9 +76,7 @@ pub fn Printed.onward(self, way: Way) -> Interval {
   }
 
   range = @interval()
-  prove range.has(Ratio.whole(@ticks_in(@steps.value()))) by {
-    whole_steps_print_as_they_are(self, Ratio.whole(@ticks_in(@steps.value())), @steps.value())
-  }
+  prove range.has(Ratio.whole(@ticks_in(@steps.value())))
 
   onward = range.extended(way)
   prove every x: Ratio {
@@ -160,9 +158,4 @@ pub proof fn rounding_keeps_order(printed: Printed, x: Ratio, steps: Int, other:
   require x.denominator > 0, printed.would_print(x, steps)
   claim if steps < other { x.numerator < printed.ticks_in(other) * x.denominator }
   claim if steps > other { x.numerator > printed.ticks_in(other) * x.denominator }
-}
-
-pub proof fn whole_steps_print_as_they_are(printed: Printed, x: Ratio, steps: Int) {
-  require x.denominator > 0, x.numerator == printed.ticks_in(steps) * x.denominator
-  claim printed.would_print(x, steps)
 }

@@ -323,23 +323,6 @@ pub spec fn has_one_equation_at_most(line: Int, equations: [Equation]) -> Bool {
 pub proof fn count_statements(line: Int, quantities: [Quantity], equations: [Equation]) {
   claim (figures_on(line, quantities) + equations_on(line, equations) <= 1)
     == is_unshared(line, quantities, equations)
-
-  count_figures(line, quantities)
-  count_equations(line, equations)
-}
-
-proof fn count_figures(line: Int, quantities: [Quantity]) {
-  claim (figures_on(line, quantities) > 0) == quantities.any(it => it.is_printed_on(line))
-  claim (figures_on(line, quantities) <= 1) == has_one_figure_at_most(line, quantities)
-
-  if quantities.size > 0 { count_figures(line, quantities[..quantities.size - 1]) }
-}
-
-proof fn count_equations(line: Int, equations: [Equation]) {
-  claim (equations_on(line, equations) > 0) == equations.any(it => it.line == line)
-  claim (equations_on(line, equations) <= 1) == has_one_equation_at_most(line, equations)
-
-  if equations.size > 0 { count_equations(line, equations[..equations.size - 1]) }
 }
 
 pub proof fn figure_is_alone(study: Study, at: Int, line: Int) {

@@ -197,7 +197,6 @@ proof fn ticks_print_alike(ticks: Ticks, x: Ratio, rounded: Rounded, printed: Pr
     denominator: x.denominator * step,
   }
 
-  prove size.numerator > 0
   rounding.equals_round_alike(x.over(size), in_ticks, steps, printed.rule)
 }
 

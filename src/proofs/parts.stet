@@ -6,8 +6,6 @@ pub proof fn has_same_statement(part: Part, whole: Study, line: Int) {
   require part.is_cut_from(whole), part.lines.has(line)
   claim whole.has_statement_on(line)
   claim whole.has_figure_on(line) == part.study.has_figure_on(line)
-
-  has_only_statement(part, whole, line)
 }
 
 proof fn has_only_statement(part: Part, whole: Study, line: Int) {
@@ -59,7 +57,6 @@ proof fn share_fits(part: Part, whole: Study, kept: Set<Int>, inner: Set<Int>, p
   claim part.study.is_fit_by(inner, share)
   claim every at, place in part.places { share.at(at) == point.at(place) }
 
-  prove every at, place in part.places { share.at(at) == point.at(place) }
   prove every at, equation in part.study.equations {
     equation.total(share) == whole.equations[part.rows[at]].total(point)
   } by {
@@ -157,15 +154,12 @@ proof fn joined_is_allowed(
   joined_values(part, whole, inside, outside)
   prove every place, quantity in whole.quantities { quantity.allows(kept, joined.at(place)) } by {
     if part.places.find(place) is some(at) {
-      prove part.study.quantities[at] == quantity
-      prove quantity.allows(kept, inside.at(at))
       study.equals_are_allowed_alike(quantity, kept, inside.at(at), joined.at(place))
     } else {
       if quantity.figure is some(figure) and part.lines.has(figure.line) {
         has_only_statement(part, whole, figure.line)
       }
 
-      prove quantity.allows(kept, outside.at(place))
       study.equals_are_allowed_alike(quantity, kept, outside.at(place), joined.at(place))
     }
   }
@@ -204,8 +198,6 @@ proof fn joined_adds_up(
     if kept.has(equation.line) { equation.total(joined) == 0 }
   } by {
     if part.rows.find(row) is some(at) {
-      prove part.study.equations[at].line == equation.line
-      prove part.study.equations[at].total(inside) == 0
       totals_scale(
         equation.terms,
         joined,
@@ -215,7 +207,6 @@ proof fn joined_adds_up(
       )
     } else {
       if part.lines.has(equation.line) { has_only_statement(part, whole, equation.line) }
-      prove equation.total(outside) == 0
       totals_scale(equation.terms, joined, inside.denominator, equation.terms, outside)
     }
   }
@@ -243,13 +234,11 @@ proof fn joined_prints_alike(
 
   claim whole.would_print(joined, line, steps)
 
-  joined_values(part, whole, inside, outside)
   has_only_statement(part, whole, line)
   prove every place, quantity in whole.quantities {
     quantity.would_print(joined.at(place), line, steps)
   } by {
     if part.places.find(place) is some(at) {
-      prove part.study.quantities[at] == quantity
       study.equals_print_alike(quantity, inside.at(at), joined.at(place), line, steps)
     }
   }
