@@ -1,12 +1,15 @@
 # Notes
 
 ## Open questions about the spec
-None. The owner has settled these:
+**With no `rounding` line, which way does an exact tie go?** The ticket says "to the nearest step, in the ordinary way", and none of its cases tells. That could mean `half-up`. But R and Python print 1 of 8 as 12%, and `half-up` would accuse that paper, in a report that only says "rounded to the nearest 1%", which 12.5% was. That would break rule 1. So for now a tie may have gone either way, for each figure by itself, in verdicts and corrections alike. Write `rounding half-up` to hold a paper to that rule.
+
+The owner has settled these:
 - Sizes and limits are taken as given, so a conflict can't drop one. They hold even when a figure's printed value is dropped.
 - A printed 0% isn't below zero, for a share or a rate.
 - "Up" is away from zero.
 - A plain run reports one conflict. It's minimal, but it needn't be the smallest.
 - There's no limit on size or time.
+- Limits apply to the unrounded value behind a correction. So under `rounding ceiling`, a `percent` with `step 30%` may be offered 120%.
 
 ## Rules that must always hold
 1. No author is accused wrongly: if statements are reported as a conflict, no values at all fit them.
@@ -16,12 +19,16 @@ None. The owner has settled these:
 5. Every well-formed study gets a verdict, and a file that isn't understood gets none.
 6. Every correction works, and none is missed: with the other conflicts dropped, a value that's offered for a figure makes the study agree, and no other value for any figure of that conflict does.
 7. Every conflict that `--all` lists is real and minimal, no two share a statement, and without them the rest agree.
+8. Nothing is assumed about a file that has a `rounding` line anywhere: it gets exactly the answer that it got when that line was required.
+9. A conflict never shows an assumed rule as though it had been stated.
 
 ## Other rules
 - A file with no printed figure and no relationship is refused, and isn't called consistent.
 - A line ends with LF or CR LF. Any other line break within it, such as a lone CR or U+2028, is refused, even in a comment.
 - Only the first mistake that's found in a file is reported.
-- A relationship may be above the names that it uses, but a printed figure has to be below a `rounding` line.
+- A relationship may be above the names that it uses, but if the file has any `rounding` line, a printed figure has to be below one.
+- With no `rounding` line, each printed figure is taken as rounded to the nearest step. If `rounding half-up` would make the study consistent, the values that are offered round back by that rule.
+- In a conflict, such a figure has "(assumed to be rounded to the nearest 0.5%)" in place of its rule and range. The step has no trailing zeros after a decimal point.
 - A `percent` or a `total` that no value within its limits rounds to is a conflict by itself, and not a mistake in the file.
 - A percentage has to have its `%`, even in a `step`, and no other number may.
 - A figure has to be a multiple of its step. A step after `?` is ignored.
@@ -30,5 +37,4 @@ None. The owner has settled these:
 - "Taken as given" lists the sizes and limits that a conflict may rely on. Unlike its statements, they needn't all be needed.
 - `--all` changes only the report of a conflict. The same file always gives the same report.
 - A correction is written with the figure's decimal places, or its step's if that was written with more. Zero has no minus sign.
-- Limits apply to the unrounded value behind a correction. So under `rounding ceiling`, a `percent` with `step 30%` may be offered 120%.
 - With `--all`, a survey of 7,000 lines, with 40 questions that share only their sizes and a misprint in each, takes under 10 seconds.
