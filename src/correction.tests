@@ -18,20 +18,21 @@ fn shown(study: Study) -> Text {
 }
 
 test "a correction that's only reached on a boundary follows the rule" {
-  expect shown(shares([30, 60], :half_up)) == "1: 40..41, 2: 70..71"
-  expect shown(shares([30, 60], :half_down)) == "1: 39..40, 2: 69..70"
-  expect shown(shares([31, 68], :half_even)) == "1: 32..32, 2: 69..69"
+  expect shown(shares([30, 60], :stated(:half_up))) == "1: 40..41, 2: 70..71"
+  expect shown(shares([30, 60], :stated(:half_down))) == "1: 39..40, 2: 69..70"
+  expect shown(shares([31, 68], :stated(:half_even))) == "1: 32..32, 2: 69..69"
+  expect shown(shares([30, 60], :assumed)) == "1: 39..41, 2: 69..71"
 }
 
 test "a figure has no correction if the others conflict without it" {
-  expect shown(shares([90, 80, 70], :half_up)) == ""
+  expect shown(shares([90, 80, 70], :stated(:half_up))) == ""
 }
 
 test "a correction may have no end" {
-  balance = Quantity { limits: Interval {}, figure: figure(1, 3, :half_up) }
+  balance = Quantity { limits: Interval {}, figure: figure(1, 3, :stated(:half_up)) }
   debt = Quantity { limits: Interval { low: End { at: Integer.from_int(0) } } }
   expect shown(Study.new([balance, debt], [equation(2, [1, 1])])) == "1: ..0"
-  overdrawn = Quantity { ..balance, figure: figure(1, -3, :half_up) }
+  overdrawn = Quantity { ..balance, figure: figure(1, -3, :stated(:half_up)) }
   expect shown(Study.new([overdrawn, debt], [equation(2, [1, -1])])) == "1: 0.."
 }
 

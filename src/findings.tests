@@ -11,12 +11,12 @@ fn agree(study: Study, lines: Set<Int>) -> Bool {
 }
 
 test "each impossible percentage is a conflict of its own" {
-  expect conflicts_in(shares([101, 40, 102], :half_up)) == [Set.of([1]), Set.of([3])]
+  expect conflicts_in(shares([101, 40, 102], :stated(:half_up))) == [Set.of([1]), Set.of([3])]
 }
 
 test "conflicts that share a statement count as one" {
   // Any two of these shares are too much, but each such conflict needs the sum.
-  expect conflicts_in(shares([60, 60, 60, 60], :half_up)).size == 1
+  expect conflicts_in(shares([60, 60, 60, 60], :stated(:half_up))).size == 1
 }
 
 test "the conflicts are minimal and separate, and the rest agree" (small: SmallStudy) {

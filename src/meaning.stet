@@ -2,7 +2,9 @@
 // nothing of ticks, intervals or equations, and shares no arithmetic with the code that it judges.
 import big
 import ./ratio { Ratio }
-import ./syntax { Addend, Declaration, Entry, Kind, Line, Operand, Relationship, Rounded, Subgroup }
+import ./syntax {
+  Addend, Declaration, Entry, Kind, Line, Operand, Relationship, Rounded, Rule, Subgroup,
+}
 
 // A way that things could really be: an unrounded value for each name. Any fractions will do, since
 // they can always be put over one denominator.
@@ -37,14 +39,22 @@ pub spec fn step_size(rounded: Rounded) -> Ratio {
 
 pub spec data Steps { count: Int }
 
-// Whether rounding `x` to a whole number of steps gives what was printed. The meaning of each rule
-// is the big library's.
-pub spec fn rounds_to(x: Ratio, rounded: Rounded, rule: Round) -> Bool {
+// Whether `dividend / divisor` may be rounded to `whole`. The meaning of each stated rule is the
+// big library's. By the assumed one, no whole number is nearer.
+pub spec fn is_rounded(whole: Int, dividend: Int, divisor: Int, rule: Rule) -> Bool {
+  match rule {
+    :stated(round) => big.is_rounded_quotient(whole, dividend, divisor, round)
+    :assumed => -divisor <= 2 * (whole * divisor - dividend) <= divisor
+  }
+}
+
+// Whether rounding `x` to a whole number of steps gives what was printed.
+pub spec fn rounds_to(x: Ratio, rounded: Rounded, rule: Rule) -> Bool {
   step = step_size(rounded)
   exact = x.over(step)
   any steps: Steps {
     Ratio.whole(steps.count).times(step).equals(rounded.value.value())
-      and big.is_rounded_quotient(steps.count, exact.numerator, exact.denominator, rule)
+      and is_rounded(steps.count, exact.numerator, exact.denominator, rule)
   }
 }
 
@@ -52,7 +62,7 @@ pub spec fn rounds_to(x: Ratio, rounded: Rounded, rule: Round) -> Bool {
 pub spec fn could_be(declaration: Declaration, x: Ratio, rule: Round?, is_kept: Bool) -> Bool {
   is_within_limits(x, declaration.kind)
     and if is_kept and declaration.rounded is some(rounded) {
-      rule is some(stated) and rounds_to(x, rounded, stated)
+      rule is some(stated) and rounds_to(x, rounded, :stated(stated))
     } else {
       true
     }
@@ -142,15 +152,15 @@ pub spec fn can_be_true(lines: [Line], kept: Set<Int>) -> Bool {
 }
 
 // Whether `x` would be printed as this many of the figure's steps.
-pub spec fn rounds_to_steps(x: Ratio, rounded: Rounded, rule: Round, steps: Int) -> Bool {
+pub spec fn rounds_to_steps(x: Ratio, rounded: Rounded, rule: Rule, steps: Int) -> Bool {
   exact = x.over(step_size(rounded))
-  big.is_rounded_quotient(steps, exact.numerator, exact.denominator, rule)
+  is_rounded(steps, exact.numerator, exact.denominator, rule)
 }
 
 // The same for a declaration, which says nothing if its figure wasn't printed.
 pub spec fn would_print(declaration: Declaration, x: Ratio, rule: Round?, steps: Int) -> Bool {
   rounded = declaration.rounded else return true
-  rule is some(stated) and rounds_to_steps(x, rounded, stated, steps)
+  rule is some(stated) and rounds_to_steps(x, rounded, :stated(stated), steps)
 }
 
 pub spec fn World.would_print(self, entry: Entry, rule: Round?, steps: Int) -> Bool {

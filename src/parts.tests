@@ -14,8 +14,11 @@ fn sum(line: Int, quantities: [Size]) -> Equation {
 }
 
 test "a size doesn't tie statements together, but an unprinted figure does" {
-  figures =
-    List.filled_by(3, at => Quantity { limits: between(0, 90), figure: figure(at + 1, 3, :up) })
+  figures = List.filled_by(3, at => Quantity {
+    limits: between(0, 90),
+    figure: figure(at + 1, 3, :stated(:up)),
+  })
+
   equations = [sum(4, [0, 3]), sum(5, [1, 3]), sum(6, [3])]
   expect lines_of_parts(Study.new(figures + [Quantity { limits: between(7, 7) }], copy equations))
     == [[1, 4], [2, 5], [3], [6]]

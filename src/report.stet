@@ -8,6 +8,7 @@ import ./meaning
 import ./numeral { Numeral, exact_text, number_in, power_of_ten }
 import ./paper { Paper }
 import ./ratio { Ratio }
+import ./rounding { Printed }
 import ./study { Quantity, Values }
 import ./symbols { Label }
 import ./syntax { Declaration, Rounded }
@@ -117,8 +118,7 @@ fn describe_conflict(paper: Paper, declared_on: Map<Int, Size>, lines: Set<Int>)
   for line in lines.keys().sorted() {
     text.add("line {line}: {paper.text_of(line)}")
     if declared_on.get(line) is some(at) and paper.study.quantities[at].figure is some(figure) {
-      range = describe_range(paper, paper.labels[at], figure.printed.interval())
-      text.add("  (rounding {syntax.rule_name(figure.printed.rule)}, so {range})")
+      text.add("  ({describe_rounding(paper, paper.labels[at], figure.printed)})")
       involved.add(at)
     }
 
@@ -129,6 +129,17 @@ fn describe_conflict(paper: Paper, declared_on: Map<Int, Size>, lines: Set<Int>)
   givens = involved.keys().sorted().filter_map(at => describe_given(paper, lines, at))
   if not givens.is_empty() { text.add("\nTaken as given:\n{givens.join("")}") }
   text
+}
+
+fn describe_rounding(paper: Paper, label: Label, printed: Printed) -> Text {
+  match printed.rule {
+    :stated(rule) =>
+      "rounding {syntax.rule_name(rule)}, so {describe_range(paper, label, printed.interval())}"
+    :assumed => {
+      step = exact_text(printed.half_step.mul_int(2), power_of_ten(paper.ticks.places))
+      "assumed to be rounded to the nearest {step}{label.unit().suffix}"
+    }
+  }
 }
 
 // Returns what the conflict may rely on about a quantity, apart from its statements.

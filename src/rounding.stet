@@ -3,24 +3,20 @@ import big { Integer }
 import ./interval { End, Interval, Way }
 import ./meaning { Steps }
 import ./ratio { Ratio }
+import ./syntax { Rule }
 
 // A figure that was printed as a whole number of steps: 45.2 is 452 steps of 0.1. It keeps half of
 // its step, so that every rounding boundary is a whole number.
-pub data Printed { steps: Integer, half_step: Integer, rule: Round } where half_step.sign() > 0
+pub data Printed { steps: Integer, half_step: Integer, rule: Rule } where half_step.sign() > 0
 
-// Whether `x` is printed like this. The meaning of each rule is the big library's.
+// Whether `x` is printed like this.
 pub spec fn Printed.is_rounding_of(self, x: Ratio) -> Bool {
-  big.is_rounded_quotient(
-    @steps.value(),
-    x.numerator,
-    x.denominator * 2 * @half_step.value(),
-    @rule,
-  )
+  meaning.is_rounded(@steps.value(), x.numerator, x.denominator * 2 * @half_step.value(), @rule)
 }
 
 // Whether `x` would be printed as this many steps, with the same step and rule.
 pub spec fn Printed.would_print(self, x: Ratio, steps: Int) -> Bool {
-  big.is_rounded_quotient(steps, x.numerator, x.denominator * 2 * @half_step.value(), @rule)
+  meaning.is_rounded(steps, x.numerator, x.denominator * 2 * @half_step.value(), @rule)
 }
 
 // What this many steps come to.
@@ -28,11 +24,17 @@ pub spec fn Printed.ticks_in(self, steps: Int) -> Int { steps * 2 * @half_step.v
 
 pub fn Printed.value(self) -> Integer { @steps.mul_int(2).mul(@half_step) }
 
-// Returns how the fraction would be printed, with the same step and rule.
-pub fn Printed.for_value(self, numerator: Integer, denominator: Integer) -> Printed {
+// Returns how the fraction would be printed, with the same step and rule. If the rule leaves a tie
+// open, it goes this way.
+pub fn Printed.for_value(self, numerator: Integer, denominator: Integer, way: Way) -> Printed {
   claim result.half_step == @half_step and result.rule == @rule
 
-  steps = numerator.div_rounded(denominator.mul(@half_step).mul_int(2), @rule)
+  round: Round = match @rule {
+    :stated(stated) => stated
+    :assumed => if numerator.sign() == way.sign { :half_up } else { :half_down }
+  }
+
+  steps = numerator.div_rounded(denominator.mul(@half_step).mul_int(2), round)
   Printed { ..self, steps: steps else panic("the denominator is zero") }
 }
 
@@ -105,46 +107,40 @@ table Reach          | half_steps: Int | is_open: Bool {
 }
 
 // `is_outward` says whether this side leads away from zero, as both sides of a printed 0 do.
-table reach(rule: Round, side: Side, is_outward: Bool, is_odd: Bool) -> Reach {
-  :half_up   | _      | true  | _     => :short_of_the_tie
-  :half_up   | _      | false | _     => :through_the_tie
-  :half_down | _      | true  | _     => :through_the_tie
-  :half_down | _      | false | _     => :short_of_the_tie
-  :half_even | _      | _     | true  => :short_of_the_tie
-  :half_even | _      | _     | false => :through_the_tie
-  :up        | _      | true  | _     => :nowhere
-  :up        | _      | false | _     => :short_of_next_step
-  :down      | _      | true  | _     => :short_of_next_step
-  :down      | _      | false | _     => :nowhere
-  :ceiling   | :below | _     | _     => :short_of_next_step
-  :ceiling   | :above | _     | _     => :nowhere
-  :floor     | :below | _     | _     => :nowhere
-  :floor     | :above | _     | _     => :short_of_next_step
+table reach(rule: Rule, side: Side, is_outward: Bool, is_odd: Bool) -> Reach {
+  :stated(:half_up)   | _      | true  | _     => :short_of_the_tie
+  :stated(:half_up)   | _      | false | _     => :through_the_tie
+  :stated(:half_down) | _      | true  | _     => :through_the_tie
+  :stated(:half_down) | _      | false | _     => :short_of_the_tie
+  :stated(:half_even) | _      | _     | true  => :short_of_the_tie
+  :stated(:half_even) | _      | _     | false => :through_the_tie
+  :stated(:up)        | _      | true  | _     => :nowhere
+  :stated(:up)        | _      | false | _     => :short_of_next_step
+  :stated(:down)      | _      | true  | _     => :short_of_next_step
+  :stated(:down)      | _      | false | _     => :nowhere
+  :stated(:ceiling)   | :below | _     | _     => :short_of_next_step
+  :stated(:ceiling)   | :above | _     | _     => :nowhere
+  :stated(:floor)     | :below | _     | _     => :nowhere
+  :stated(:floor)     | :above | _     | _     => :short_of_next_step
+  :assumed            | _      | _     | _     => :through_the_tie
 }
 
 spec fn Reach.covers(self, distance: Int, half_step: Int) -> Bool {
   distance < @half_steps * half_step or (distance == @half_steps * half_step and not @is_open)
 }
 
-proof fn reach_follows_rule(
-  steps: Int,
-  half: Int,
-  x: Int,
-  rule: Round,
-  below: Reach,
-  above: Reach,
-) {
+proof fn reach_follows_rule(steps: Int, half: Int, x: Int, rule: Rule, below: Reach, above: Reach) {
   require half > 0
   require below == reach(rule, :below, steps <= 0, steps % 2 != 0)
   require above == reach(rule, :above, steps >= 0, steps % 2 != 0)
-  claim big.is_rounded_quotient(steps, x, 2 * half, rule)
+  claim meaning.is_rounded(steps, x, 2 * half, rule)
     == (below.covers(steps * 2 * half - x, half) and above.covers(x - steps * 2 * half, half))
 }
 
-pub proof fn equals_round_alike(a: Ratio, b: Ratio, steps: Int, rule: Round) {
+pub proof fn equals_round_alike(a: Ratio, b: Ratio, steps: Int, rule: Rule) {
   require a.equals(b)
-  claim big.is_rounded_quotient(steps, a.numerator, a.denominator, rule)
-    == big.is_rounded_quotient(steps, b.numerator, b.denominator, rule)
+  claim meaning.is_rounded(steps, a.numerator, a.denominator, rule)
+    == meaning.is_rounded(steps, b.numerator, b.denominator, rule)
 
   ratio.equals_compare_alike(a, b, steps - 1)
   ratio.equals_compare_alike(a, b, steps)

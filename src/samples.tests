@@ -3,6 +3,7 @@ import big { Integer }
 import ./interval { End, Interval }
 import ./rounding { Printed }
 import ./study { Equation, Figure, Quantity, Study, Term, Values }
+import ./syntax { Rule }
 
 pub fn integers(numbers: [Int]) -> List<Integer> { numbers.map(n => Integer.from_int(n)) }
 
@@ -10,7 +11,7 @@ pub fn between(low: Int, high: Int) -> Interval {
   Interval { low: End { at: Integer.from_int(low) }, high: End { at: Integer.from_int(high) } }
 }
 
-pub fn figure(line: Int, steps: Int, rule: Round) -> Figure {
+pub fn figure(line: Int, steps: Int, rule: Rule) -> Figure {
   printed = Printed { steps: Integer.from_int(steps), half_step: Integer.from_int(5), rule }
   Figure { line, printed }
 }
@@ -24,7 +25,7 @@ pub fn equation(line: Int, weights: [Int]) -> Equation {
 
 // Percentages on lines 1, 2 and so on, and then a line that says that they add up to 100%. The last
 // quantity is that 100%.
-pub fn shares(percents: [Int], rule: Round) -> Study {
+pub fn shares(percents: [Int], rule: Rule) -> Study {
   var quantities = List<Quantity>()
   for at, percent in percents {
     quantities.push(Quantity { limits: between(0, 1000), figure: figure(at + 1, percent, rule) })
@@ -40,7 +41,7 @@ pub fn values(numerators: [Int], denominator: Int = 1) -> Values {
 }
 
 pub type Small = Int where -3 <= it <= 3
-pub data SmallQuantity { steps: Small?, rule: Round, is_limited: Bool }
+pub data SmallQuantity { steps: Small?, rule: Rule, is_limited: Bool }
 
 // A study that tests can generate. Its numbers are small, so that values often meet on a boundary.
 pub data SmallStudy { quantities: [SmallQuantity; 4], equations: [[Small; 4]?; 3] }

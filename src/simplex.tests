@@ -9,16 +9,16 @@ fn propose_all(study: Study) -> Proposal {
 }
 
 test "printed values that fit are left as they are" {
-  expect propose_all(shares([25, 75], :half_up)) == :fit(values([250, 750, 1000]))
+  expect propose_all(shares([25, 75], :stated(:half_up))) == :fit(values([250, 750, 1000]))
 }
 
 test "a value stops short of a boundary that its rule leaves out" {
-  expect propose_all(shares([33, 33, 33], :half_up)) == :fit(values([334, 334, 332, 1000]))
+  expect propose_all(shares([33, 33, 33], :stated(:half_up))) == :fit(values([334, 334, 332, 1000]))
 }
 
 test "the nudge shrinks until there's room for it" {
   // These 15 shares have to gain 70 ticks, and each can gain less than 5.
-  study = shares(List.filled(13, 7) + [2, 0], :half_up)
+  study = shares(List.filled(13, 7) + [2, 0], :stated(:half_up))
   expect propose_all(study) is :fit(found) and study.accepts(study.lines(), found)
 }
 
@@ -47,18 +47,18 @@ fn furthest_of_first(study: Study, sign: Int) -> Text {
 }
 
 test "a quantity goes as far as the others let it, and stops short of an open end" {
-  expect furthest_of_first(shares([5, 30, 30], :half_up), 1) == "410"
-  expect furthest_of_first(shares([5, 30, 30], :half_up), -1) == "390.5"
-  expect furthest_of_first(shares([5, 30, 30], :half_down), 1) == "409.5"
+  expect furthest_of_first(shares([5, 30, 30], :stated(:half_up)), 1) == "410"
+  expect furthest_of_first(shares([5, 30, 30], :stated(:half_up)), -1) == "390.5"
+  expect furthest_of_first(shares([5, 30, 30], :stated(:half_down)), 1) == "409.5"
 }
 
 test "a quantity stops at its own limit" {
-  expect furthest_of_first(shares([5, 50, 50], :half_up), -1) == "0"
-  expect furthest_of_first(shares([5], :half_up), each(1, -1)) == "1000"
+  expect furthest_of_first(shares([5, 50, 50], :stated(:half_up)), -1) == "0"
+  expect furthest_of_first(shares([5], :stated(:half_up)), each(1, -1)) == "1000"
 }
 
 test "a quantity that nothing holds back has no end" {
-  free = Quantity { limits: Interval {}, figure: figure(1, 3, :half_up) }
+  free = Quantity { limits: Interval {}, figure: figure(1, 3, :stated(:half_up)) }
   debt = Quantity { limits: Interval { low: interval.End { at: Integer.from_int(0) } } }
   study = Study.new([free, debt], [equation(2, [1, 1])])
   expect furthest_of_first(study, 1) == "0"

@@ -1,7 +1,7 @@
 import ./samples { shares, values }
 
 test "values fit if they round back and add up" {
-  thirds = shares([33, 33, 33], :half_up)
+  thirds = shares([33, 33, 33], :stated(:half_up))
   expect thirds.accepts(thirds.lines(), values([1000, 1000, 1000, 3000], 3))
   expect thirds.accepts(thirds.lines(), values([334, 333, 333, 1000]))
   expect not thirds.accepts(thirds.lines(), values([330, 330, 330, 1000]))
@@ -9,7 +9,7 @@ test "values fit if they round back and add up" {
 }
 
 test "a dropped statement isn't checked, but the limits are" {
-  halves = shares([60, 60], :half_up)
+  halves = shares([60, 60], :stated(:half_up))
   expect halves.lines() == Set.of([1, 2, 3])
   expect halves.accepts(Set.of([1, 2]), values([600, 600, 1000]))
   expect halves.accepts(Set.of([1, 3]), values([600, 400, 1000]))
@@ -17,7 +17,7 @@ test "a dropped statement isn't checked, but the limits are" {
 }
 
 test "values need a positive denominator and a numerator for each quantity" {
-  halves = shares([50, 50], :half_even)
+  halves = shares([50, 50], :stated(:half_even))
   expect not halves.accepts(halves.lines(), values([0, 0, 0], 0))
   expect not halves.accepts(halves.lines(), values([500, 500]))
 }

@@ -39,6 +39,10 @@ pub fn Rounded.written_step(self) -> Numeral {
   @step else Numeral { digits: Integer.from_int(1), places: @value.places }
 }
 
+// How a figure was rounded. If the file doesn't say, it's assumed to be to the nearest step. A tie
+// may then have gone either way, since each way is somebody's ordinary one.
+pub type Rule = stated(Round) | assumed
+
 // A figure that wasn't printed has no value.
 pub data Declaration { kind: Kind, name: Text, rounded: Rounded? }
 

@@ -7,7 +7,7 @@ import ./numeral { Numeral, power_of_ten }
 import ./ratio { Ratio }
 import ./rounding { Printed }
 import ./study { Figure, Quantity }
-import ./syntax { Declaration, Kind, Mistake, Rounded }
+import ./syntax { Declaration, Kind, Mistake, Rounded, Rule }
 
 // A tick is one in this decimal place.
 pub data Ticks { places: Size }
@@ -81,7 +81,7 @@ pub fn Ticks.figure(self, line: Int, declaration: Declaration, rule: Round?) -> 
     message: "state the rule above this figure, as in \"rounding half-up\"",
   }
 
-  Quantity { limits, figure: Figure { line, printed: @printed(line, rounded, stated) } }
+  Quantity { limits, figure: Figure { line, printed: @printed(line, rounded, :stated(stated)) } }
 }
 
 fn Ticks.limits(self, kind: Kind) -> Interval {
@@ -94,7 +94,7 @@ fn Ticks.limits(self, kind: Kind) -> Interval {
 
 fn Ticks.limit(self, limit: Int?) -> End? { End { at: power_of_ten(@places).mul_int(try limit) } }
 
-fn Ticks.printed(self, line: Int, rounded: Rounded, rule: Round) -> Printed {
+fn Ticks.printed(self, line: Int, rounded: Rounded, rule: Rule) -> Printed {
   claim if succeeds {
     result.rule == rule and every x: Ratio {
       if x.denominator > 0 {
