@@ -59,10 +59,10 @@ pub spec fn rounds_to(x: Ratio, rounded: Rounded, rule: Rule) -> Bool {
 }
 
 // Whether a figure could be `x`. If its printed value isn't kept, only its limits apply.
-pub spec fn could_be(declaration: Declaration, x: Ratio, rule: Round?, is_kept: Bool) -> Bool {
+pub spec fn could_be(declaration: Declaration, x: Ratio, rule: Rule?, is_kept: Bool) -> Bool {
   is_within_limits(x, declaration.kind)
     and if is_kept and declaration.rounded is some(rounded) {
-      rule is some(stated) and rounds_to(x, rounded, :stated(stated))
+      rule is some(known) and rounds_to(x, rounded, known)
     } else {
       true
     }
@@ -117,8 +117,19 @@ pub spec fn rule_above(lines: [Line], at: Int) -> Round? {
   if lines[at - 1].entry is :rounding(rule) { rule } else { rule_above(lines, at - 1) }
 }
 
+pub spec fn states_a_rule(lines: [Line]) -> Bool {
+  any line in lines { line.entry is :rounding(_) }
+}
+
+// The rule for a figure at `lines[at]`. It's only assumed if the file has no `rounding` line at
+// all.
+pub spec fn rule_for(lines: [Line], at: Int) -> Rule? {
+  if not states_a_rule(lines) { return :assumed }
+  :stated(try rule_above(lines, at))
+}
+
 // Whether the name that's declared here, if any, has a value that the declaration allows.
-pub spec fn World.obeys(self, entry: Entry, rule: Round?, is_kept: Bool) -> Bool {
+pub spec fn World.obeys(self, entry: Entry, rule: Rule?, is_kept: Bool) -> Bool {
   match entry {
     :size(name, size) => @named(name).equals(size.value())
     :figure(declaration) => could_be(declaration, @named(declaration.name), rule, is_kept)
@@ -128,7 +139,7 @@ pub spec fn World.obeys(self, entry: Entry, rule: Round?, is_kept: Bool) -> Bool
 
 pub spec fn World.obeys_first(self, count: Int, lines: [Line], kept: Set<Int>) -> Bool {
   every at in 0..min(count, lines.size) {
-    @obeys(lines[at].entry, rule_above(lines, at), kept.has(lines[at].number))
+    @obeys(lines[at].entry, rule_for(lines, at), kept.has(lines[at].number))
   }
 }
 
@@ -158,12 +169,12 @@ pub spec fn rounds_to_steps(x: Ratio, rounded: Rounded, rule: Rule, steps: Int) 
 }
 
 // The same for a declaration, which says nothing if its figure wasn't printed.
-pub spec fn would_print(declaration: Declaration, x: Ratio, rule: Round?, steps: Int) -> Bool {
+pub spec fn would_print(declaration: Declaration, x: Ratio, rule: Rule?, steps: Int) -> Bool {
   rounded = declaration.rounded else return true
-  rule is some(stated) and rounds_to_steps(x, rounded, :stated(stated), steps)
+  rule is some(known) and rounds_to_steps(x, rounded, known, steps)
 }
 
-pub spec fn World.would_print(self, entry: Entry, rule: Round?, steps: Int) -> Bool {
+pub spec fn World.would_print(self, entry: Entry, rule: Rule?, steps: Int) -> Bool {
   :figure(declaration) = entry else return true
   would_print(declaration, @named(declaration.name), rule, steps)
 }
@@ -176,7 +187,7 @@ pub spec fn World.would_print_first(
   steps: Int,
 ) -> Bool {
   every at in 0..min(count, lines.size) {
-    lines[at].number != number or @would_print(lines[at].entry, rule_above(lines, at), steps)
+    lines[at].number != number or @would_print(lines[at].entry, rule_for(lines, at), steps)
   }
 }
 

@@ -3,7 +3,7 @@ import ./meaning { Steps, World }
 import ./relationships
 import ./study { Equation, Point, Study, Values }
 import ./symbols { Label, Symbols }
-import ./syntax { Entry, Line, Operand, Relationship }
+import ./syntax { Entry, Line, Operand, Relationship, Rule }
 import ./ticks { Ticks }
 
 pub type Paper {
@@ -239,16 +239,19 @@ fn declare_names(lines: [Line]) -> Symbols {
 
   // Half of a step needs one more place than the step does.
   ticks = Ticks { places: (lines.map(line => most_places(line.entry)).max() else 0) + 1 }
-  var known = Symbols.new(ticks), rule: Round? = none
+  var known = Symbols.new(ticks)
+
+  // In a file that does state a rule, a figure above it is probably a slip, so it gets none.
+  var rule: Rule? = if lines.any(line => line.entry is :rounding(_)) { none } else { :assumed }
   for at, line in lines {
-    invariant rule == meaning.rule_above(lines, at)
+    invariant rule == meaning.rule_for(lines, at)
 
     // Each line narrows the values by just what it declares.
     invariant declares_first(at, lines, known)
     invariant prints_first(at, lines, known)
 
     known.declare(line, rule)
-    if line.entry is :rounding(stated) { rule = stated }
+    if line.entry is :rounding(stated) { rule = :stated(stated) }
   }
 
   known

@@ -29,6 +29,18 @@ test "each figure has the rule above it" {
   ])
 }
 
+test "with no rounding line, a figure is within half a step, and a tie may have gone either way" {
+  expect agrees([each("percent a = 12%", "percent a = 13%"), "1 = a of 8"])
+  expect agrees([each("number a = -2", "number a = -3"), "a = -2.5"])
+  expect agrees(["total a = 12000 step 1000", each("a = 11500", "a = 12500")])
+  expect not agrees(["total a = 12000 step 1000", each("a = 11499.999", "a = 12500.001")])
+  expect not agrees(["total a = 0", "a = -0.1"])
+}
+
+test "a comment or a name isn't a rounding line" {
+  expect agrees(["# rounding down", "total a = 2", "total rounding = ?", "rounding = a", "a = 1.9"])
+}
+
 test "trailing zeros narrow a figure, and a step widens it" {
   expect agrees(["rounding half-up", "total a = 12", "a = 12.25"])
   expect not agrees(["rounding half-up", "total a = 12.0", "a = 12.25"])
@@ -54,6 +66,8 @@ test "sizes are exact, at any length" {
 
 test "a wrong declaration is a mistake" {
   expect mistake_in(["total a = 5", "rounding up"]).starts_with("1: state the rule above")
+  expect mistake_in(["total a = 5", "rounding nearest"]).starts_with("2: expected half-up")
+  expect mistake_in(["total a = 5 step 2"]) == "1: 5 isn't a multiple of its step, 2"
   expect mistake_in(["size a = 1", "total a = ?"]) == "2: a is already declared on line 1"
   expect mistake_in([each("size a = 1.5", "size a = -1")])
     .starts_with("1: a size is a whole number")

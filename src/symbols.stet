@@ -4,7 +4,7 @@ import ./meaning { Steps, World }
 import ./numeral { Numeral }
 import ./ratio { Ratio }
 import ./study { Point, Quantity }
-import ./syntax { Declaration, Line, Literal, Mistake, Operand, Unit }
+import ./syntax { Declaration, Line, Literal, Mistake, Operand, Rule, Unit }
 import ./ticks { Ticks }
 
 pub type Role = size(Integer) | figure(Declaration)
@@ -100,8 +100,8 @@ spec fn Symbols.numerator_for(self, world: World, at: Int) -> Int {
 
 pub fn Symbols.new(ticks: Ticks) -> Symbols { Symbols { ticks } }
 
-// Adds the name that the line declares, if any. `rule` is the one that's above the line.
-pub fn Symbols.declare(edit self, line: Line, rule: Round?) {
+// Adds the name that the line declares, if any. `rule` is the one that applies to the line.
+pub fn Symbols.declare(edit self, line: Line, rule: Rule?) {
   proved require @labels.size == @quantities.size
   claim @labels.size == @quantities.size and @ticks == old @ticks
   claim if succeeds {

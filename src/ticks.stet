@@ -43,8 +43,8 @@ pub fn Ticks.exactly(self, numeral: Numeral) -> Quantity {
   Quantity { limits: Interval { low: end, high: end } }
 }
 
-// Returns the quantity for a figure that's declared on this line, below this rule.
-pub fn Ticks.figure(self, line: Int, declaration: Declaration, rule: Round?) -> Quantity {
+// Returns the quantity for a figure that's declared on this line, and has this rule.
+pub fn Ticks.figure(self, line: Int, declaration: Declaration, rule: Rule?) -> Quantity {
   // It allows all the values that the figure could have, and no others.
   claim if succeeds {
     every kept: Set<Int> {
@@ -76,12 +76,12 @@ pub fn Ticks.figure(self, line: Int, declaration: Declaration, rule: Round?) -> 
 
   limits = @limits(declaration.kind)
   rounded = declaration.rounded else return Quantity { limits }
-  stated = rule else fail Mistake {
+  known = rule else fail Mistake {
     line,
     message: "state the rule above this figure, as in \"rounding half-up\"",
   }
 
-  Quantity { limits, figure: Figure { line, printed: @printed(line, rounded, :stated(stated)) } }
+  Quantity { limits, figure: Figure { line, printed: @printed(line, rounded, known) } }
 }
 
 fn Ticks.limits(self, kind: Kind) -> Interval {
