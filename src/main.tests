@@ -590,6 +590,14 @@ test "with no rounding line, a paper that rounds a tie to even isn't accused" wi
   ]))
 }
 
+test "a study that's consistent by half-up gets the same values without that line" with scenarios {
+  study = "percent a = 42%\npercent b = 35%\npercent c = 22%\na + b + c = 100%\n"
+  with_tool(() => {
+    stated = run_command("", input: "rounding half-up\n{study}")
+    expect stated.exit_code == 0 and run_command("", input: study) == stated
+  })
+}
+
 test "with no rounding line, a tie is corrected to both of its figures" with scenarios {
   with_tool(
     () => expect_all(

@@ -128,6 +128,19 @@ pub spec fn Quantity.is_as_printed(self, x: Ratio) -> Bool {
   }
 }
 
+// Whether each figure whose rule is assumed would be printed as it is by `rounding half-up`.
+pub spec fn Study.rounds_half_up(self, point: Point) -> Bool {
+  every at, quantity in @quantities { quantity.rounds_half_up(point.at(at)) }
+}
+
+pub spec fn Quantity.rounds_half_up(self, x: Ratio) -> Bool {
+  if @figure is some(Figure { printed, .. }) and printed.rule is :assumed {
+    Printed { ..printed, rule: :stated(:half_up) }.is_rounding_of(x)
+  } else {
+    true
+  }
+}
+
 pub spec fn Quantity.is_printed_on(self, line: Int) -> Bool {
   @figure is some(figure) and figure.line == line
 }
@@ -191,6 +204,35 @@ fn Quantity.unrounded(self) -> Quantity {
   figure = @figure else return copy self
   end = End { at: figure.printed.value() }
   Quantity { limits: @limits.intersection(Interval { low: end, high: end }), figure }
+}
+
+pub fn Study.assumes_a_rule(self) -> Bool {
+  @quantities.any(quantity => quantity.figure is some(figure) and figure.printed.rule is :assumed)
+}
+
+// Returns the study with `rounding half-up` in place of the assumed rule.
+pub fn Study.with_half_up(self) -> Study {
+  claim every lines: Set<Int> {
+    every point: Point {
+      result.is_fit_by(lines, point) == (@is_fit_by(lines, point) and @rounds_half_up(point))
+    }
+  }
+
+  Study.new(@quantities.map(quantity => quantity.with_half_up()), copy @equations)
+}
+
+fn Quantity.with_half_up(self) -> Quantity {
+  claim result.figure == @figure
+  claim every x: Ratio {
+    if x.denominator > 0 {
+      result.limits.has(x) == (@limits.has(x) and @rounds_half_up(x))
+    }
+  }
+
+  figure = @figure else return copy self
+  if figure.printed.rule is not :assumed { return copy self }
+  range = Printed { ..figure.printed, rule: :stated(:half_up) }.interval()
+  Quantity { limits: @limits.intersection(range), figure }
 }
 
 // Returns the study with the figures on these lines turned into limits, and the rest dropped. That

@@ -38,10 +38,26 @@ pub fn judge(study: Study) -> Verdict {
     }
   }
 
+  // Nor is a tie that went toward zero, if the rule is assumed and the figures fit without one.
+  claim every point: Point {
+    if study.is_fit_by(study.lines(), point) and study.rounds_half_up(point) {
+      result is :consistent(values) and study.rounds_half_up(values.point())
+    }
+  }
+
   unrounded = study.unrounded()
   var solver = Solver.new(unrounded)
   if decide(edit solver, unrounded, study.lines()) is :consistent(values) {
     return :consistent(values)
+  }
+
+  // The solver favors the ends of ranges, so it would offer 42.5% for 42% when there's no need to.
+  if study.assumes_a_rule() {
+    half_up = study.with_half_up()
+    solver = Solver.new(half_up)
+    if decide(edit solver, half_up, study.lines()) is :consistent(values) {
+      return :consistent(values)
+    }
   }
 
   solver = Solver.new(study)

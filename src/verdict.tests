@@ -15,6 +15,10 @@ test "by the assumed rule, a sum may be reached on either boundary" {
   expect judge(shares([50, each(48, 52)], :assumed)) == :conflict(Set.of([1, 2, 3]))
 }
 
+test "by the assumed rule, a tie only goes toward zero if it has to" {
+  expect judge(shares([33, 33, 33], :assumed)) == :consistent(values([334, 334, 332, 1000]))
+}
+
 test "a figure that the conflict doesn't need is left out" {
   // No share is negative, so the first two are too much whatever the others are.
   expect judge(shares([60, 60, 5, 5], :stated(:half_up))) == :conflict(Set.of([1, 2, 5]))
