@@ -598,6 +598,15 @@ test "a study that's consistent by half-up gets the same values without that lin
   })
 }
 
+test "with no rounding line, the decimal beside a fraction still rounds half-up" with scenarios {
+  with_tool(() => expect_report(["percent a = 12%", "125000 = a of 1000001"], 0, [
+    "Consistent: these statements can all be true.",
+    "",
+    "figure  printed  could be",
+    "a       12%      12500000/1000001% (about 12.49999%)",
+  ]))
+}
+
 test "with no rounding line, a tie is corrected to both of its figures" with scenarios {
   with_tool(
     () => expect_all(

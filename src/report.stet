@@ -65,7 +65,8 @@ fn offers(paper: Paper, values: Values) -> List<Offer> {
     value = exact_text(values.numerators[at], denominator)
     var after_value: Text = suffix
     if value.has('/') {
-      range = paper.study.quantities[at].range(lines)
+      // Under the assumed rule too, 12.4999… mustn't be shown as about 12.5 for a printed 12.
+      range = paper.study.quantities[at].with_half_up().range(lines)
       nearby = decimal_within(range, paper.ticks, values.numerators[at], denominator)
       after_value.add(" (about {nearby.text()}{suffix})")
     }

@@ -221,7 +221,7 @@ pub fn Study.with_half_up(self) -> Study {
   Study.new(@quantities.map(quantity => quantity.with_half_up()), copy @equations)
 }
 
-fn Quantity.with_half_up(self) -> Quantity {
+pub fn Quantity.with_half_up(self) -> Quantity {
   claim result.figure == @figure
   claim every x: Ratio {
     if x.denominator > 0 {
