@@ -107,9 +107,11 @@ studies = {
         10 * scale, [2, 6, 12, 5, 4, 3, 8, 7, 9, 4, 3, 10], 1, Fraction(slip, 5)
     ),
 }
-for name, make in studies.items():
+runs = [(name, ["rounding half-up"], make) for name, make in studies.items()]
+runs.append(("many tables, with no rounding line", [], studies["many tables"]))
+for name, heading, make in runs:
     for slip in [0, 1]:
-        study = Study("\n".join(["rounding half-up"] + make(slip)))
+        study = Study("\n".join(heading + make(slip)))
         start = time.monotonic()
         result = run(study.source)
         seconds = time.monotonic() - start

@@ -49,9 +49,9 @@ def question(q, answer_count, breakdowns, places, slip):
     return lines + averages
 
 
-def check(name, question_count, answer_count, group_counts, places, slip):
+def check(name, question_count, answer_count, group_counts, places, slip, states_rule=True):
     breakdowns = [breakdown(count) for count in group_counts]
-    lines = ["rounding half-up"]
+    lines = ["rounding half-up"] if states_rule else []
     for b, sizes in enumerate(breakdowns):
         lines += [f"size n{b}_{g} = {size}" for g, size in enumerate(sizes)]
     questions = []
@@ -91,6 +91,7 @@ def check(name, question_count, answer_count, group_counts, places, slip):
 
 check("six answers by sex, age and region", 40, 6, [2, 6, 14], places=1, slip=3)
 check("2,400 short questions", 2400, 2, [], places=1, slip=3)
+check("six answers, with no rounding line", 40, 6, [2, 6, 14], places=1, slip=3, states_rule=False)
 
 # Here every statement is in a conflict. These take about half of the time that's allowed, so they
 # need the machine to themselves, and only slow/large.sh runs them.

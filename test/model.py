@@ -7,7 +7,7 @@ from collections import Counter
 from decimal import Decimal
 from fractions import Fraction
 
-from reference import LIMITS, RULES, Figure, Study
+from reference import LIMITS, NEAREST_RULES, RULES, Figure, Study
 from reference import agree, check_dropping, check_values, range_of, read_conflict, rounded, run
 
 
@@ -60,9 +60,11 @@ def decimal_text(x):
 
 
 class Draft:
-    """Is made from true values, many of them on boundaries. Then some figures are misprinted."""
+    """Is made from true values, many of them on boundaries. Then some figures are misprinted. If
+    it doesn't state its rules, it rounds to the nearest, and has no one way with ties."""
 
-    def __init__(self, rng, relationship_count, misprints, unprinted=0.1):
+    def __init__(self, rng, relationship_count, misprints, unprinted=0.1, states_rules=True):
+        self.states_rules = states_rules
         self.rng, self.misprints, self.unprinted, self.rule = rng, misprints, unprinted, None
         self.lines, self.units, self.truth, self.sizes = [], {}, {}, {}
         for _ in range(max(3, relationship_count // 2)):
@@ -86,8 +88,9 @@ class Draft:
 
         # A rule lasts until the next one, whatever comes between them.
         while self.rule is None or rng.random() < 0.3:
-            self.rule = rng.choice(RULES)
-            self.add(f"rounding {self.rule}")
+            self.rule = rng.choice(RULES if self.states_rules else NEAREST_RULES)
+            if self.states_rules:
+                self.add(f"rounding {self.rule}")
         if rng.random() < self.unprinted:
             self.add(f"{kind} {name} = ?")
             return name
@@ -179,18 +182,33 @@ def check_conflict(study, report):
             check_dropping(study, lines, dropped)
 
 
+def needs_a_tie_toward_zero(study, result):
+    """Takes a consistent study with no rounding line. If half-up explains it too, the values that
+    were offered have to round back by that rule."""
+    half_up = Study("rounding half-up\n" + study.source)
+    if not agree_by_both(half_up.kinds, list(half_up.statements.values())):
+        return True
+    check_values(half_up, result.stdout)
+    return False
+
+
 def main():
-    count, exit_codes = int(os.environ.get("STUDIES", 1000)), {"small": Counter(), "larger": Counter()}
-    for seed in range(count + count // 2):
-        rng, group = random.Random(seed), "small" if seed < count else "larger"
-        relationship_count = rng.randint(1, 3) if group == "small" else rng.randint(4, 40)
-        draft = Draft(rng, relationship_count, misprints=min(0.6, seed % 3 * 0.9 / relationship_count))
+    count, ties = int(os.environ.get("STUDIES", 1000)), 0
+    groups = ["small"] * count + ["larger"] * (count // 2) + ["ruleless"] * (count // 2)
+    exit_codes = {group: Counter() for group in groups}
+    for seed, group in enumerate(groups):
+        rng = random.Random(seed)
+        relationship_count = rng.randint(*{"small": (1, 3), "larger": (4, 40), "ruleless": (1, 15)}[group])
+        misprints = min(0.6, seed % 3 * 0.9 / relationship_count)
+        draft = Draft(rng, relationship_count, misprints, states_rules=group != "ruleless")
         study = Study("\n".join(draft.lines))
         result = run(study.source)
         exit_codes[group][result.returncode] += 1
         try:
             assert result.returncode == 0 or draft.misprints > 0, "an honest study was accused"
             {0: check_values, 1: check_conflict}[result.returncode](study, result.stdout)
+            if group == "ruleless" and result.returncode == 0:
+                ties += needs_a_tie_toward_zero(study, result)
         except Exception:
             print(f"seed {seed}:\n{study.source}\n\n{result.stdout}{result.stderr}")
             raise
@@ -198,6 +216,8 @@ def main():
     for group, codes in exit_codes.items():
         print(f"{group} studies: {codes[0]} consistent, {codes[1]} in conflict")
         assert min(codes[0], codes[1]) > codes.total() / 4
+    print(f"{ties} ruleless studies needed a tie toward zero")
+    assert ties >= 3
 
 
 if __name__ == "__main__":

@@ -11,12 +11,12 @@ from reference import RULES, Figure, Study, check_offer, read_findings, run
 seen = Counter()
 
 
-def mixed(rng):
+def mixed(rng, states_rules):
     count = rng.choice([1, 2, 3, rng.randint(4, 25)])
-    return Draft(rng, count, misprints=min(0.6, 2 / count), unprinted=rng.choice([0.1, 0.3])).lines
+    return Draft(rng, count, min(0.6, 2 / count), rng.choice([0.1, 0.3]), states_rules).lines
 
 
-def ledger(rng):
+def ledger(rng, states_rules):
     """Small amounts that are often unprinted, so that a correction may have no end. The sums share
     a size and their numbers, and only sometimes their figures."""
     names, lines = [f"x{at}" for at in range(rng.randint(2, 9))], ["size n = 2"]
@@ -26,7 +26,7 @@ def ledger(rng):
     for _ in range(rng.randint(1, 4)):
         terms = "".join(f" {rng.choice('+-')} {name}" for name in rng.choices(names, k=rng.randint(1, 2)))
         lines.append(f"{rng.choice(names)}{terms} = {rng.choice(['n', '0', '2.5', '-4'])}")
-    return lines
+    return [line for line in lines if states_rules or not line.startswith("rounding")]
 
 
 def form_of(offer):
@@ -59,8 +59,9 @@ def check_findings(study, report, plain_report):
                 seen[form_of(offer)] += 1
 
 
-for seed in range(int(os.environ.get("STUDIES", 1000))):
-    study = Study("\n".join([mixed, ledger][seed % 2](random.Random(seed))))
+count = int(os.environ.get("STUDIES", 1000))
+for seed in range(count + count // 2):
+    study = Study("\n".join([mixed, ledger][seed % 2](random.Random(seed), states_rules=seed < count)))
     plain, result = run(study.source), run(study.source, "--all")
     try:
         assert result.returncode == plain.returncode in [0, 1]

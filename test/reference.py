@@ -10,7 +10,8 @@ from fractions import Fraction
 from functools import cache
 
 getcontext().prec = 200
-RULES = ["half-up", "half-down", "half-even", "up", "down", "ceiling", "floor"]
+NEAREST_RULES = ["half-up", "half-down", "half-even"]
+RULES = [*NEAREST_RULES, "up", "down", "ceiling", "floor"]
 LIMITS = {"percent": (0, 100), "change": (None, None), "total": (0, None), "number": (None, None)}
 SUFFIXES = {"percent": "%", "change": "%", "total": "", "number": ""}
 DECIMAL = r"-?\d+(?:\.\d+)?"
@@ -25,11 +26,17 @@ def rounded(x, step, rule):
     return (Decimal(quarters | 1 if rest else quarters) / 4).quantize(1, mode) * step
 
 
+def rounds_back(x, figure):
+    """A figure has no rule if its file has none. Then any way of rounding to the nearest will do."""
+    rules = [figure.rule] if figure.rule else NEAREST_RULES
+    return any(rounded(x, figure.step, rule) == figure.value for rule in rules)
+
+
 @cache
 def range_of(figure):
     """Finds the ends by trying every quarter of a step. An end between two boundaries is open."""
-    _, value, step, rule = figure
-    quarters = [q for q in range(-4, 5) if rounded(value + q * step / 4, step, rule) == value]
+    _, value, step, _ = figure
+    quarters = [q for q in range(-4, 5) if rounds_back(value + q * step / 4, figure)]
     return [
         End(Fraction(value + (q - sign * (q % 2)) * step / 4), q % 2 == 1)
         for sign, q in [(1, min(quarters)), (-1, max(quarters))]
@@ -49,7 +56,7 @@ class Study:
         texts = [line.partition("#")[0].strip() for line in source.split("\n")]
         self.texts = {line: text for line, text in enumerate(texts, 1) if text}
         self.kinds, self.sizes, self.declared_on, self.statements = {}, {}, {}, {}
-        relationships = []
+        relationships, rule = [], None
         for line, text in self.texts.items():
             match text.replace("%", "").split():
                 case ["rounding", rule]:
@@ -99,7 +106,7 @@ class Study:
 
     def is_fit_by(self, values):
         return self.is_within_limits(values) and all(
-            rounded(values[it.name], it.step, it.rule) == it.value
+            rounds_back(values[it.name], it)
             if isinstance(it, Figure)
             else sum(weight * (values[name] if name else 1) for name, weight in it.items()) == 0
             for it in self.statements.values()
@@ -212,7 +219,7 @@ def check_values(study, report):
         for number in map(Fraction, found.groups()):
             assert study.is_within_limits({name: number}), row
             if figure := figures.get(name):
-                assert rounded(number, figure.step, figure.rule) == figure.value, f"{row} doesn't round back"
+                assert rounds_back(number, figure), f"{row} doesn't round back"
 
     assert study.is_fit_by(values), "the values don't fit"
     if any(values[name] != value for name, value in printed.items()):
@@ -251,8 +258,12 @@ def read_conflict(study, report):
         statement, start = study.statements[line], f"line {line}: {study.texts[line]}"
         if isinstance(statement, Figure):
             name, unit = statement.name, SUFFIXES[study.kinds[statement.name]]
-            shown = re.fullmatch(rf"{re.escape(start)}  \(rounding {statement.rule}, so (.*)\)", row)
-            assert read_range(shown[1], name, unit) == range_of(statement), row
+            if statement.rule:
+                shown = re.fullmatch(rf"{re.escape(start)}  \(rounding {statement.rule}, so (.*)\)", row)
+                assert read_range(shown[1], name, unit) == range_of(statement), row
+            else:
+                step = f"{statement.step.normalize():f}{unit}"
+                assert row == f"{start}  (assumed to be rounded to the nearest {step})", row
             involved.add(name)
         else:
             assert row == start, row
