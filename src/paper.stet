@@ -1,7 +1,7 @@
 // Turns the lines of a file into a study, and keeps the names and words that a report needs.
 import ./meaning { Steps, World }
 import ./relationships
-import ./study { Equation, Point, Study, Values }
+import ./study { Equation, Point, Quantity, Study, Values }
 import ./symbols { Label, Symbols }
 import ./syntax { Entry, Line, Operand, Relationship, Rule }
 import ./ticks { Ticks }
@@ -41,6 +41,14 @@ pub type Paper {
     @study.has_figure_on(number) == meaning.has_figure_on(number, @lines)
   }
   claim reprints_alike(@study, @lines)
+  // With a `rounding` line no figure's rule is assumed, and with none every figure's is.
+  claim assumes_only_if_unstated(@study.quantities, @lines)
+
+pub spec fn assumes_only_if_unstated(quantities: [Quantity], lines: [Line]) -> Bool {
+  every quantity in quantities {
+    quantity.has_rule(is_assumed: not meaning.states_a_rule(lines))
+  }
+}
 
 pub spec fn reprints_alike(built: Study, lines: [Line]) -> Bool {
   every others: Set<Int> {
@@ -231,6 +239,7 @@ proof fn figures_reprint_alike(built: Study, lines: [Line], known: Symbols) {
 fn declare_names(lines: [Line]) -> Symbols {
   claim if succeeds { declares_first(lines.size, lines, result) }
   claim if succeeds { prints_first(lines.size, lines, result) }
+  claim if succeeds { assumes_only_if_unstated(result.quantities, lines) }
   claim if succeeds {
     every number: Int {
       study.figures_on(number, result.quantities) == figures_on(number, lines)
@@ -245,6 +254,7 @@ fn declare_names(lines: [Line]) -> Symbols {
   var rule: Rule? = if lines.any(line => line.entry is :rounding(_)) { none } else { :assumed }
   for at, line in lines {
     invariant rule == meaning.rule_for(lines, at)
+    invariant assumes_only_if_unstated(known.quantities, lines)
 
     // Each line narrows the values by just what it declares.
     invariant declares_first(at, lines, known)
@@ -262,6 +272,10 @@ fn add_numbers(edit known: Symbols, lines: [Line]) {
   claim every at in 0..known.labels.size { known.quantities[at] == (old known.quantities)[at] }
   claim every number: Int {
     study.figures_on(number, known.quantities) == study.figures_on(number, old known.quantities)
+  }
+
+  claim if assumes_only_if_unstated(old known.quantities, lines) {
+    assumes_only_if_unstated(known.quantities, lines)
   }
 
   for line in lines {

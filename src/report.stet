@@ -8,8 +8,7 @@ import ./meaning
 import ./numeral { Numeral, exact_text, number_in, power_of_ten }
 import ./paper { Paper }
 import ./ratio { Ratio }
-import ./rounding { Printed }
-import ./study { Quantity, Values }
+import ./study { Figure, Quantity, Values }
 import ./symbols { Label }
 import ./syntax { Declaration, Rounded }
 import ./ticks { Ticks }
@@ -119,7 +118,7 @@ fn describe_conflict(paper: Paper, declared_on: Map<Int, Size>, lines: Set<Int>)
   for line in lines.keys().sorted() {
     text.add("line {line}: {paper.text_of(line)}")
     if declared_on.get(line) is some(at) and paper.study.quantities[at].figure is some(figure) {
-      text.add("  ({describe_rounding(paper, paper.labels[at], figure.printed)})")
+      text.add("  ({describe_rounding(paper, at, figure)})")
       involved.add(at)
     }
 
@@ -132,7 +131,18 @@ fn describe_conflict(paper: Paper, declared_on: Map<Int, Size>, lines: Set<Int>)
   text
 }
 
-fn describe_rounding(paper: Paper, label: Label, printed: Printed) -> Text {
+fn describe_rounding(paper: Paper, at: Size, figure: Figure) -> Text {
+  proved require paper.study.quantities.get(at)?.figure == figure
+
+  // The harm: a rule is never put in the mouths of authors who stated none.
+  claim if meaning.states_a_rule(paper.lines) {
+    result.starts_with("rounding ")
+  } else {
+    result.starts_with("assumed to be rounded to the nearest ")
+  }
+
+  label = paper.labels[at]
+  printed = figure.printed
   match printed.rule {
     :stated(rule) =>
       "rounding {syntax.rule_name(rule)}, so {describe_range(paper, label, printed.interval())}"

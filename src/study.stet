@@ -141,6 +141,11 @@ pub spec fn Quantity.rounds_half_up(self, x: Ratio) -> Bool {
   }
 }
 
+// Whether its figure, if it has one, has that sort of rule.
+pub spec fn Quantity.has_rule(self, is_assumed: Bool) -> Bool {
+  if @figure is some(figure) { (figure.printed.rule is :assumed) == is_assumed } else { true }
+}
+
 pub spec fn Quantity.is_printed_on(self, line: Int) -> Bool {
   @figure is some(figure) and figure.line == line
 }

@@ -138,6 +138,12 @@ pub fn Symbols.declare(edit self, line: Line, rule: Rule?) {
     }
   }
 
+  claim if succeeds {
+    every at, quantity in @quantities {
+      (old @quantities).get(at) == quantity or quantity.has_rule(is_assumed: rule == :assumed)
+    }
+  }
+
   match line.entry {
     :size(name, numeral) => {
       role = Role.size(as_size(line.number, numeral))
@@ -194,6 +200,10 @@ pub fn Symbols.add_number(edit self, literal: Literal) {
   claim every at in 0..@labels.size { @quantities[at] == (old @quantities)[at] }
   claim every line: Int {
     study.figures_on(line, @quantities) == study.figures_on(line, old @quantities)
+  }
+
+  claim every at, quantity in @quantities {
+    (old @quantities).get(at) == quantity or quantity.figure is none
   }
 
   operand = Operand.literal(literal)

@@ -74,6 +74,8 @@ pub fn Ticks.figure(self, line: Int, declaration: Declaration, rule: Rule?) -> Q
     }
   }
 
+  claim if succeeds { result.has_rule(is_assumed: rule == :assumed) }
+
   limits = @limits(declaration.kind)
   rounded = declaration.rounded else return Quantity { limits }
   known = rule else fail Mistake {
