@@ -19,6 +19,9 @@ import ./report
 //     yes + no = 100%
 //     overall = average(men_rate by men, women_rate by women)
 //     54 = men_rate of men
+//
+// The rounding line may be left out. Each figure is then assumed to be rounded to the nearest step,
+// and an exact tie may have gone either way.
 data Options {
   file: cli.FileOrDash?,  // the study, or standard input if it's left out
   all: Bool,              // report every separate conflict, and which figure could be its misprint

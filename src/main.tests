@@ -452,6 +452,14 @@ test "the help describes --all" with scenarios {
   with_tool(() => expect run_command("--help").stdout.contains("--all"))
 }
 
+test "the help says what's assumed with no rounding line" with scenarios {
+  with_tool(() => {
+    help = run_command("--help").stdout.words().list().join(" ")
+    expect help.contains("may be left out")
+      and help.contains("assumed to be rounded to the nearest")
+  })
+}
+
 test "--all changes nothing for a consistent study or a refused file" with scenarios {
   with_tool(() => {
     start = "rounding half-up\npercent a = 30%\npercent b = 45%\npercent other = ?\n"
