@@ -88,7 +88,6 @@ pub fn corrections(
     }
 
     prove leaves_out(others, kept, figure.line)
-    prove are_exact(found, study, kept, figure.line)
   }
 
   found

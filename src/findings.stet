@@ -74,6 +74,7 @@ pub fn find_all(study: Study, first: Set<Int>) -> List<Finding> {
       identical(finding.conflict, conflicts[number].lines)
     }
 
+    // What's found in a part is true of the whole study.
     invariant every finding in findings {
       is_minimal_conflict(study, finding.conflict) and finding.is_exact(study, rest)
     }
@@ -187,8 +188,6 @@ proof fn conflict_holds_in_whole(part: Part, whole: Study, lines: Set<Int>, rest
   require part.is_cut_from(whole), whole.agrees(rest)
   require part.lines.has_all(lines), is_minimal_conflict(part.study, lines)
   claim is_minimal_conflict(whole, lines)
-
-  prove every line in lines { whole.has_statement_on(line) }
 
   parts.part_follows_whole(part, whole, lines, lines, 0, 0)
   prove every fewer: Set<Int> {

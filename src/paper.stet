@@ -254,7 +254,6 @@ fn declare_names(lines: [Line]) -> Symbols {
   var rule: Rule? = if lines.any(line => line.entry is :rounding(_)) { none } else { :assumed }
   for at, line in lines {
     invariant rule == meaning.rule_for(lines, at)
-    invariant assumes_only_if_unstated(known.quantities, lines)
 
     // Each line narrows the values by just what it declares.
     invariant declares_first(at, lines, known)

@@ -55,10 +55,7 @@ pub fn Printed.interval(self) -> Interval {
     if x.denominator > 0 { (low.is_below(x) and high.is_above(x)) == @is_rounding_of(x) }
   } by {
     spec half = x.denominator * @half_step.value()
-    spec error = @steps.value() * 2 * half - x.numerator
     reach_follows_rule(@steps.value(), half, x.numerator, @rule, below, above)
-    prove low.is_below(x) == below.covers(error, half)
-    prove high.is_above(x) == above.covers(-error, half)
   }
 
   Interval { low, high }

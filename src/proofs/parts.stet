@@ -59,8 +59,6 @@ proof fn share_fits(part: Part, whole: Study, kept: Set<Int>, inner: Set<Int>, p
 
   prove every at, equation in part.study.equations {
     equation.total(share) == whole.equations[part.rows[at]].total(point)
-  } by {
-    totals_scale(whole.equations[part.rows[at]].terms, point, 1, equation.terms, share)
   }
 }
 
@@ -151,7 +149,6 @@ proof fn joined_is_allowed(
 
   claim every place, quantity in whole.quantities { quantity.allows(kept, joined.at(place)) }
 
-  joined_values(part, whole, inside, outside)
   prove every place, quantity in whole.quantities { quantity.allows(kept, joined.at(place)) } by {
     if part.places.find(place) is some(at) {
       study.equals_are_allowed_alike(quantity, kept, inside.at(at), joined.at(place))
