@@ -298,7 +298,7 @@ test "corrections follow each figure's rule, step and limits" with scenarios {
     "",
     "Conflict: this statement can't be true.",
     "",
-    "line 11: 55 = 45.8% of n",
+    "line 11: 55 = 45.8% of n  (numbers written here are taken as exact, not as rounded)",
     "",
     "Taken as given:",
     "line 10: size n = 120",
@@ -623,7 +623,7 @@ test "with no rounding line, a tie is corrected to both of its figures" with sce
         "Conflict: these 2 statements can't all be true. Drop any one, and the others can.",
         "",
         "line 1: change a = 3%  (assumed to be rounded to the nearest 1%)",
-        "line 2: a = -12.5%",
+        "line 2: a = -12.5%  (numbers written here are taken as exact, not as rounded)",
         "",
         "Any one of these would explain it:",
         "line 1: a would fit if printed as -13% to -12%",
@@ -632,4 +632,60 @@ test "with no rounding line, a tie is corrected to both of its figures" with sce
       ],
     )
   )
+}
+
+test "a conflict says that a written percentage was taken as exact" with scenarios {
+  with_tool(() => expect_report(["size n = 120", "55 = 45.8% of n   # table 2"], 1, [
+    "Conflict: this statement can't be true.",
+    "",
+    "line 2: 55 = 45.8% of n  (numbers written here are taken as exact, not as rounded)",
+    "",
+    "Taken as given:",
+    "line 1: size n = 120",
+  ]))
+}
+
+test "a relationship gets one note, however many numbers it has" with scenarios {
+  study = ["percent overall = 42.6%", "overall = average(45.0% by 120, 38.8% by 80)"]
+  with_tool(() => expect_report(study, 1, [
+    "Conflict: these 2 statements can't all be true. Drop any one, and the others can.",
+    "",
+    "line 1: percent overall = 42.6%  (assumed to be rounded to the nearest 0.1%)",
+    "line 2: {study[1]}  (numbers written here are taken as exact, not as rounded)",
+  ]))
+}
+
+test "--all notes a written decimal, but not 100.0% or a comment" with scenarios {
+  study = [
+    "rounding half-up",
+    "total a = 3.2",
+    "total b = 4.1",
+    "a + b = 7.4",
+    "percent yes = 30%",
+    "percent no = 60%",
+    "yes + no = 100.0%   # 90.0% as printed",
+  ]
+  with_tool(() => expect_all(study, [
+    "Conflict: these 3 statements can't all be true. Drop any one, and the others can.",
+    "",
+    "line 2: total a = 3.2  (rounding half-up, so 3.15 <= a < 3.25)",
+    "line 3: total b = 4.1  (rounding half-up, so 4.05 <= b < 4.15)",
+    "line 4: a + b = 7.4  (numbers written here are taken as exact, not as rounded)",
+    "",
+    "Any one of these would explain it:",
+    "line 2: a would fit if printed as 3.3 to 3.4",
+    "line 3: b would fit if printed as 4.2 to 4.3",
+    "",
+    "Conflict: these 3 statements can't all be true. Drop any one, and the others can.",
+    "",
+    "line 5: percent yes = 30%  (rounding half-up, so 29.5% <= yes < 30.5%)",
+    "line 6: percent no = 60%  (rounding half-up, so 59.5% <= no < 60.5%)",
+    "line 7: yes + no = 100.0%",
+    "",
+    "Any one of these would explain it:",
+    "line 5: yes would fit if printed as 40% to 41%",
+    "line 6: no would fit if printed as 70% to 71%",
+    "",
+    "2 separate conflicts. Without their statements, the rest agree.",
+  ]))
 }
