@@ -100,6 +100,32 @@ pub spec fn World.satisfies(self, relationship: Relationship) -> Bool {
   }
 }
 
+// Whether a reader might take it for a rounded figure: it's a written percentage other than 100%,
+// or a plain number with a decimal point.
+pub spec fn looks_rounded(operand: Operand) -> Bool {
+  :literal(literal) = operand else return false
+  match literal.unit {
+    :percentage => not literal.numeral.value().equals(Ratio.whole(100))
+    :plain => literal.numeral.places > 0
+  }
+}
+
+pub spec fn has_a_rounded_look(relationship: Relationship) -> Bool {
+  match relationship {
+    :sum(left, right) =>
+      left.any(it => looks_rounded(it.operand)) or right.any(it => looks_rounded(it.operand))
+    :average(overall, subgroups) => looks_rounded(overall)
+      or subgroups.any(it => looks_rounded(it.rate) or looks_rounded(it.size))
+    :portion(part, rate, size) => looks_rounded(part) or looks_rounded(rate) or looks_rounded(size)
+  }
+}
+
+pub spec fn has_a_rounded_look_on(number: Int, lines: [Line]) -> Bool {
+  any line in lines {
+    line.number == number and line.entry is :relationship(it) and has_a_rounded_look(it)
+  }
+}
+
 pub spec fn is_printed_figure(entry: Entry) -> Bool {
   entry is :figure(declaration) and declaration.rounded is not none
 }

@@ -116,19 +116,30 @@ fn describe_conflict(paper: Paper, declared_on: Map<Int, Size>, lines: Set<Int>)
 
   var involved = Set<Size>()
   for line in lines.keys().sorted() {
-    text.add("line {line}: {paper.text_of(line)}")
     if declared_on.get(line) is some(at) and paper.study.quantities[at].figure is some(figure) {
-      text.add("  ({describe_rounding(paper, at, figure)})")
+      text.add("line {line}: {paper.text_of(line)}  ({describe_rounding(paper, at, figure)})\n")
       involved.add(at)
+    } else {
+      text.add("line {line}: {quote_relationship(paper, line)}\n")
     }
 
     if paper.mentions.get(line) is some(mentioned) { involved.extend(mentioned) }
-    text.add("\n")
   }
 
   givens = involved.keys().sorted().filter_map(at => describe_given(paper, lines, at))
   if not givens.is_empty() { text.add("\nTaken as given:\n{givens.join("")}") }
   text
+}
+
+fn quote_relationship(paper: Paper, line: Int) -> Text {
+  // The harm: a number that looks rounded is never held against authors as exact without a word.
+  claim if meaning.has_a_rounded_look_on(line, paper.lines) {
+    result.ends_with("  (numbers written here are taken as exact, not as rounded)")
+  } else {
+    result == paper.text_of(line)
+  }
+
+  paper.text_of(line)
 }
 
 fn describe_rounding(paper: Paper, at: Size, figure: Figure) -> Text {

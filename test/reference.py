@@ -15,6 +15,7 @@ RULES = [*NEAREST_RULES, "up", "down", "ceiling", "floor"]
 LIMITS = {"percent": (0, 100), "change": (None, None), "total": (0, None), "number": (None, None)}
 SUFFIXES = {"percent": "%", "change": "%", "total": "", "number": ""}
 DECIMAL = r"-?\d+(?:\.\d+)?"
+EXACT_NOTE = "  (numbers written here are taken as exact, not as rounded)"
 Figure = namedtuple("Figure", "name value step rule")
 End = namedtuple("End", "at is_open")
 
@@ -248,6 +249,12 @@ def read_range(text, name, unit):
     return [at and End(Fraction(at), comparison == "<") for at, comparison in ends]
 
 
+def has_a_rounded_look(relationship):
+    """Says whether it has a written percentage other than 100%, or a plain number with a point."""
+    numbers = re.findall(r"(?<![\w.])(-?[\d.]+)(%?)", relationship)
+    return any(Fraction(number) != 100 if unit else "." in number for number, unit in numbers)
+
+
 def read_conflict(study, report):
     """Checks all that a report of a conflict quotes from the study. Returns the conflict's lines,
     and a kind for each of its figures that has only the limits that the report names."""
@@ -266,7 +273,7 @@ def read_conflict(study, report):
                 assert row == f"{start}  (assumed to be rounded to the nearest {step})", row
             involved.add(name)
         else:
-            assert row == start, row
+            assert row == start + EXACT_NOTE * has_a_rounded_look(study.texts[line]), row
             involved |= set(re.findall(r"\w+", study.texts[line])) & study.declared_on.keys()
         lines.append(line)
 
