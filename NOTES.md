@@ -21,6 +21,7 @@ The owner has settled these:
 7. Every conflict that `--all` lists is real and minimal, no two share a statement, and without them the rest agree.
 8. Nothing is assumed about a file that has a `rounding` line anywhere: it gets exactly the answer that it got when that line was required.
 9. A conflict never shows an assumed rule as though it had been stated.
+10. A conflict never quotes a relationship that has a written percentage other than 100%, or a plain number with a decimal point, without saying that it was taken as exact.
 
 ## Other rules
 - A file with no printed figure and no relationship is refused, and isn't called consistent.
@@ -29,6 +30,7 @@ The owner has settled these:
 - A relationship may be above the names that it uses, but if the file has any `rounding` line, a printed figure has to be below one.
 - With no `rounding` line, each printed figure is taken as rounded to the nearest step. If `rounding half-up` would make the study consistent, the values that are offered round back by that rule.
 - In a conflict, such a figure has "(assumed to be rounded to the nearest 0.5%)" in place of its rule and range. The step has no trailing zeros after a decimal point.
+- The note on exact numbers goes by a percentage's value, so 100.00% gets none, while 0% and -100% do. A plain 100.0 gets one.
 - A `percent` or a `total` that no value within its limits rounds to is a conflict by itself, and not a mistake in the file.
 - A percentage has to have its `%`, even in a `step`, and no other number may.
 - A figure has to be a multiple of its step. A step after `?` is ignored.

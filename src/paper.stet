@@ -1,9 +1,10 @@
 // Turns the lines of a file into a study, and keeps the names and words that a report needs.
 import ./meaning { Steps, World }
+import ./numeral { power_of_ten }
 import ./relationships
 import ./study { Equation, Point, Quantity, Study, Values }
 import ./symbols { Label, Symbols }
-import ./syntax { Entry, Line, Operand, Relationship, Rule }
+import ./syntax { Entry, Line, Literal, Operand, Relationship, Rule }
 import ./ticks { Ticks }
 
 pub type Paper {
@@ -17,6 +18,8 @@ pub type Paper {
   texts: Map<Int, Text>,
   // The labels that each relationship's line names.
   pub readonly mentions: Map<Int, List<Size>>,
+  // The lines of the relationships that have a number which a reader might take to be rounded.
+  pub readonly rounded_looking: Set<Int>,
 }
   // No name is declared twice.
   claim symbols.have_own_names(@labels)
@@ -43,6 +46,9 @@ pub type Paper {
   claim reprints_alike(@study, @lines)
   // With a `rounding` line no figure's rule is assumed, and with none every figure's is.
   claim assumes_only_if_unstated(@study.quantities, @lines)
+  claim every number: Int {
+    @rounded_looking.has(number) == meaning.has_a_rounded_look_on(number, @lines)
+  }
 
 pub spec fn assumes_only_if_unstated(quantities: [Quantity], lines: [Line]) -> Bool {
   every quantity in quantities {
@@ -132,6 +138,7 @@ pub fn read(source: Str) -> Paper {
     labels: known.labels,
     texts: Map.of(lines, line => (line.number, line.text)),
     mentions,
+    rounded_looking: rounded_looking(lines),
   }
 }
 
@@ -322,6 +329,35 @@ fn relate(lines: [Line], known: Symbols) -> Related {
   }
 
   Related { equations, mentions }
+}
+
+fn rounded_looking(lines: [Line]) -> Set<Int> {
+  claim every number: Int {
+    result.has(number) == meaning.has_a_rounded_look_on(number, lines)
+  }
+
+  var found = Set<Int>()
+  for line in lines {
+    if line.entry is :relationship(it) and has_a_rounded_look(it) { found.add(line.number) }
+  }
+
+  found
+}
+
+fn has_a_rounded_look(relationship: Relationship) -> Bool {
+  claim result == meaning.has_a_rounded_look(relationship)
+
+  operands(relationship).any(operand => looks_rounded(operand))
+}
+
+fn looks_rounded(operand: Operand) -> Bool {
+  claim result == meaning.looks_rounded(operand)
+
+  :literal(Literal { numeral, unit }) = operand else return false
+  match unit {
+    :percentage => numeral.digits.compare(power_of_ten(numeral.places).mul_int(100)) != 0
+    :plain => numeral.places > 0
+  }
 }
 
 fn most_places(entry: Entry) -> Size {

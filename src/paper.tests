@@ -85,3 +85,11 @@ test "a wrong relationship is a mistake" {
   expect mistake_in(["total n = ?", "1 = 5% of n"]).starts_with("2: n isn't a size")
   expect mistake_in(["1 = average(1 by 0, 2 by 0)"]).starts_with("1: these subgroups are all empty")
 }
+
+test "a percentage looks rounded unless it's 100%, and a plain number if it has a point" {
+  rounded =
+    each("0% = 100%", "100% = -100%", "100% = 100.01%", "100.0 = 1", "1 = 2 - .5", "1 = 5% of 8")
+  expect read(rounded).rounded_looking == Set.of([1])
+  exact = each("100.00% = +0100%", "12000 = -7", "1 = 100% of 8", "1 = average(2 by 3)")
+  expect read(exact).rounded_looking.is_empty()
+}

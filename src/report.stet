@@ -139,7 +139,8 @@ fn quote_relationship(paper: Paper, line: Int) -> Text {
     result == paper.text_of(line)
   }
 
-  paper.text_of(line)
+  if not paper.rounded_looking.has(line) { return paper.text_of(line) }
+  "{paper.text_of(line)}  (numbers written here are taken as exact, not as rounded)"
 }
 
 fn describe_rounding(paper: Paper, at: Size, figure: Figure) -> Text {
