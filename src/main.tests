@@ -1,6 +1,8 @@
 // These tests run the real main on a simulated machine.
 import server/scenarios { CommandResult, run_command, start_command, write_file }
 
+const tie_warning = "This needs an exact tie to have been rounded toward zero. With rounding half-up, these statements conflict."
+
 fn with_tool(scene: fn()) { scenarios.run(main, autostart: false, scene) }
 
 fn file_of(lines: [Str]) -> Text { lines.join("\n") + "\n" }
@@ -595,6 +597,8 @@ test "with no rounding line, a paper that rounds a tie to even isn't accused" wi
     "figure  printed  could be",
     "a       12%      12.5%",
     "b       88%      87.5%",
+    "",
+    tie_warning,
   ]))
 }
 
@@ -688,4 +692,36 @@ test "--all notes a written decimal, but not 100.0% or a comment" with scenarios
     "",
     "2 separate conflicts. Without their statements, the rest agree.",
   ]))
+}
+
+// Expects the same table of values with and without --all.
+fn expect_values(study: [Str], rows: [Str]) {
+  heading = "Consistent: these statements can all be true.\n\nfigure  printed  could be"
+  for command in ["study", "--all study"] {
+    expect_report(study, 0, [heading, rows.join("\n")], command)
+  }
+}
+
+test "a study that only a tie toward zero explains gets a warning" with scenarios {
+  with_tool(() => {
+    expect_values(
+      ["percent a = 30%", "percent b = 69%", "a + b = 100%"],
+      ["a       30%      30.5%", "b       69%      69.5%", "", tie_warning],
+    )
+    expect_values(
+      ["size n = 8", "percent ill = 12%", "1 = ill of n"],
+      ["ill     12%      12.5%", "", tie_warning],
+    )
+    expect_values(["change g = -2%", "g = -2.5%"], ["g       -2%      -2.5%", "", tie_warning])
+    expect_values(["change g = 0%", "g = -0.5%"], ["g       0%       -0.5%", "", tie_warning])
+  })
+}
+
+test "there's no warning if the ties went away from zero, or a rule is stated" with scenarios {
+  with_tool(() => {
+    away = ["size n = 8", "percent ill = 13%", "1 = ill of n", "change g = -3%", "g = -2.5%"]
+    expect_values(away, ["ill     13%      12.5%", "g       -3%      -2.5%"])
+    stated = ["rounding half-down", "percent a = 30%", "percent b = 69%", "a + b = 100%"]
+    expect_values(stated, ["a       30%      30.5%", "b       69%      69.5%"])
+  })
 }
