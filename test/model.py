@@ -7,7 +7,7 @@ from collections import Counter
 from decimal import Decimal
 from fractions import Fraction
 
-from reference import LIMITS, NEAREST_RULES, RULES, Figure, Study
+from reference import LIMITS, NEAREST_RULES, RULES, TIE_WARNING, Figure, Study
 from reference import agree, check_dropping, check_values, range_of, read_conflict, rounded, run
 
 
@@ -182,14 +182,30 @@ def check_conflict(study, report):
             check_dropping(study, lines, dropped)
 
 
-def needs_a_tie_toward_zero(study, result):
-    """Takes a consistent study with no rounding line. If half-up explains it too, the values that
-    were offered have to round back by that rule."""
-    half_up = Study("rounding half-up\n" + study.source)
-    if not agree_by_both(half_up.kinds, list(half_up.statements.values())):
-        return True
-    check_values(half_up, result.stdout)
-    return False
+def near_ties(rng):
+    """A few small figures with no rounding line, whose sums often hold only on a boundary."""
+    names = [f"x{at}" for at in range(rng.randint(2, 5))]
+    printed = {name: rng.randint(-2, 3) for name in names}
+    lines = [f"number {name} = {value}" for name, value in printed.items()]
+    for _ in range(rng.randint(1, 2)):
+        terms = rng.sample(names, rng.randint(1, 2))
+        total = sum(printed[name] for name in terms) + rng.randint(-3, 3) / 2
+        lines.append(f"{' + '.join(terms)} = {total}")
+    return lines
+
+
+def check_near_ties(count):
+    outcomes = Counter()
+    for seed in range(count):
+        study = Study("\n".join(near_ties(random.Random(seed))))
+        result = run(study.source)
+        outcomes[result.returncode, result.stdout.endswith(TIE_WARNING)] += 1
+        try:
+            {0: check_values, 1: check_conflict}[result.returncode](study, result.stdout)
+        except Exception:
+            print(f"{study.source}\n\n{result.stdout}{result.stderr}")
+            raise
+    assert len(outcomes) == 3 and min(outcomes.values()) > count / 10, outcomes
 
 
 def main():
@@ -207,8 +223,7 @@ def main():
         try:
             assert result.returncode == 0 or draft.misprints > 0, "an honest study was accused"
             {0: check_values, 1: check_conflict}[result.returncode](study, result.stdout)
-            if group == "ruleless" and result.returncode == 0:
-                ties += needs_a_tie_toward_zero(study, result)
+            ties += result.stdout.endswith(TIE_WARNING)
         except Exception:
             print(f"seed {seed}:\n{study.source}\n\n{result.stdout}{result.stderr}")
             raise
@@ -218,6 +233,7 @@ def main():
         assert min(codes[0], codes[1]) > codes.total() / 4
     print(f"{ties} ruleless studies needed a tie toward zero")
     assert ties >= 3
+    check_near_ties(count // 4)
 
 
 if __name__ == "__main__":

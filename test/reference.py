@@ -16,6 +16,10 @@ LIMITS = {"percent": (0, 100), "change": (None, None), "total": (0, None), "numb
 SUFFIXES = {"percent": "%", "change": "%", "total": "", "number": ""}
 DECIMAL = r"-?\d+(?:\.\d+)?"
 EXACT_NOTE = "  (numbers written here are taken as exact, not as rounded)"
+TIE_WARNING = (
+    "\nThis needs an exact tie to have been rounded toward zero."
+    " With rounding half-up, these statements conflict.\n"
+)
 Figure = namedtuple("Figure", "name value step rule")
 End = namedtuple("End", "at is_open")
 
@@ -197,7 +201,7 @@ def run(source, *options):
 
 def check_values(study, report):
     """Checks a report that says that the study is consistent."""
-    heading, blank, columns, *rows = report.splitlines()
+    heading, blank, columns, *rows = report.removesuffix(TIE_WARNING).splitlines()
     assert (heading, blank) == ("Consistent: these statements can all be true.", "")
     assert columns.split() == ["figure", "printed", "could", "be"]
 
@@ -225,6 +229,17 @@ def check_values(study, report):
     assert study.is_fit_by(values), "the values don't fit"
     if any(values[name] != value for name, value in printed.items()):
         assert not study.agrees_as_printed(), "the printed values fit, and weren't offered"
+
+    # With no rounding line, the values round half-up, or else none would and there's a warning.
+    is_warned = report.endswith(TIE_WARNING)
+    if any(figure.rule is None for figure in figures.values()):
+        half_up = Study("rounding half-up\n" + study.source)
+        if is_warned:
+            assert not agree(half_up.kinds, half_up.statements.values()), "no tie is needed"
+        else:
+            assert half_up.is_fit_by(values), "a tie went toward zero, with no warning"
+    else:
+        assert not is_warned, "there's a warning, but no rule is assumed"
 
 
 def check_dropping(study, conflict, dropped):
