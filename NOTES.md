@@ -1,9 +1,8 @@
 # Notes
 
 ## Open questions about the spec
-**With no `rounding` line, which way does an exact tie go?** The ticket says "to the nearest step, in the ordinary way", and none of its cases tells. That could mean `half-up`. But R and Python print 1 of 8 as 12%, and `half-up` would accuse that paper, in a report that only says "rounded to the nearest 1%", which 12.5% was. That would break rule 1. So for now a tie may have gone either way, for each figure by itself, in verdicts and corrections alike. Write `rounding half-up` to hold a paper to that rule.
-
-The owner has settled these:
+None. The owner has settled these:
+- With no `rounding` line, an exact tie may have gone either way, for each figure by itself, in verdicts and corrections alike.
 - Sizes and limits are taken as given, so a conflict can't drop one. They hold even when a figure's printed value is dropped.
 - A printed 0% isn't below zero, for a share or a rate.
 - "Up" is away from zero.
@@ -22,6 +21,7 @@ The owner has settled these:
 8. Nothing is assumed about a file that has a `rounding` line anywhere: it gets exactly the answer that it got when that line was required.
 9. A conflict never shows an assumed rule as though it had been stated.
 10. A conflict never quotes a relationship that has a written percentage other than 100%, or a plain number with a decimal point, without saying that it was taken as exact.
+11. The warning about ties appears exactly when a consistent file with no `rounding` line would conflict under `rounding half-up`.
 
 ## Other rules
 - A file with no printed figure and no relationship is refused, and isn't called consistent.

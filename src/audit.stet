@@ -39,6 +39,8 @@ pub fn examine(paper: Paper) -> Verdict {
     }
   }
 
+  claim if result is :consistent(values) { verdict.is_fair_offer(paper.study, values) }
+
   verdict.judge(paper.study)
 }
 

@@ -8,15 +8,17 @@ import ./meaning
 import ./numeral { Numeral, exact_text, number_in, power_of_ten }
 import ./paper { Paper }
 import ./ratio { Ratio }
-import ./study { Figure, Quantity, Values }
+import ./study { Figure, Quantity, Study, Values }
 import ./symbols { Label }
 import ./syntax { Declaration, Rounded }
 import ./ticks { Ticks }
-import ./verdict { Verdict }
+import ./verdict { Verdict, agrees_half_up, is_fair_offer }
 
 pub fn describe(paper: Paper, verdict: Verdict) -> Text {
+  proved require if verdict is :consistent(values) { is_fair_offer(paper.study, values) }
+
   match verdict {
-    :consistent(values) => describe_values(paper, values)
+    :consistent(values) => describe_values(paper, values) + tie_warning(paper.study, values)
     :conflict(lines) => describe_conflict(paper, labels_by_line(paper), lines)
   }
 }
@@ -101,6 +103,17 @@ fn describe_values(paper: Paper, values: Values) -> Text {
 
   heading = "Consistent: these statements can all be true.\n"
   if rows.size == 1 { heading } else { "{heading}\n{unicode.format_table(rows, [])}" }
+}
+
+fn tie_warning(study: Study, values: Values) -> Text {
+  proved require is_fair_offer(study, values)
+
+  // The harm: what only a tie toward zero explains never passes in silence. Nor is any other study
+  // put in doubt.
+  claim result.is_empty() == agrees_half_up(study)
+
+  if not study.assumes_a_rule() or study.with_half_up().accepts(study.lines(), values) { return "" }
+  "\nThis needs an exact tie to have been rounded toward zero. With rounding half-up, these statements conflict.\n"
 }
 
 fn labels_by_line(paper: Paper) -> Map<Int, Size> {

@@ -19,6 +19,19 @@ pub spec fn is_minimal_conflict(study: Study, lines: Set<Int>) -> Bool {
     and every dropped in lines { agrees_without(study, lines, dropped) }
 }
 
+// Whether the statements would agree if `rounding half-up` took the assumed rule's place.
+pub spec fn agrees_half_up(study: Study) -> Bool {
+  any point: Point {
+    study.is_fit_by(study.lines(), point) and study.rounds_half_up(point)
+  }
+}
+
+// Whether the values fit, and only have a tie that went toward zero if all that fit do.
+pub spec fn is_fair_offer(study: Study, values: Values) -> Bool {
+  study.is_fit_by(study.lines(), values.point())
+    and study.rounds_half_up(values.point()) == agrees_half_up(study)
+}
+
 pub fn judge(study: Study) -> Verdict {
   // Values that are offered make every statement true.
   claim if result is :consistent(values) { study.is_fit_by(study.lines(), values.point()) }
