@@ -36,3 +36,10 @@ def check_conflict(name, lines, limit):
 
 
 check_conflict("a wrong national rate", HALF_UP + misprinted(counties(3143, 1), all=1), 30)
+
+# Only the counts show the smallest of these slips, and the largest needs few of the counties.
+for seed, slip in enumerate(["0.1", "-1", "36"], 2):
+    heading, rule = [(HALF_UP, "half-up"), ([], "half-even")][seed % 2]
+    lines = heading + misprinted(counties(3143, seed, rule), all=slip)
+    check_conflict(f"a national rate that's out by {slip}", lines, 30)
+check_consistent("a right national rate", counties(3143, 5), 30)
