@@ -126,8 +126,9 @@ fn span_for(edit near: Solver, edit far: Solver, unknown: Unknown) -> Span? {
   claim if result is some(span) { not span.is_empty() }
 
   :consistent(values) = decide(edit near, unknown.study, unknown.others) else return none
-  misprint = unknown.printed.value().mul(values.denominator)
-  away: Way = if values.numerators[unknown.at].compare(misprint) > 0 { :up } else { :down }
+  value = values.fractions[unknown.at]
+  misprint = unknown.printed.value().mul(value.denominator)
+  away: Way = if value.numerator.compare(misprint) > 0 { :up } else { :down }
   nearest = unknown.last_to_fit(edit near, away.opposite()) else panic("the figure fits as it is")
   last = unknown.last_to_fit(edit far, away)
   prove every steps: Steps {

@@ -47,16 +47,24 @@ pub fn Interval.contains(self, numerator: Integer, denominator: Integer) -> Bool
   claim result == @has(Ratio { numerator: numerator.value(), denominator: denominator.value() })
 
   if @low is some(low) {
-    order = low.at.mul(denominator).compare(numerator)
+    order = low.compare(numerator, denominator)
     if order > 0 or (order == 0 and low.is_open) { return false }
   }
 
   if @high is some(high) {
-    order = high.at.mul(denominator).compare(numerator)
+    order = high.compare(numerator, denominator)
     if order < 0 or (order == 0 and high.is_open) { return false }
   }
 
   true
+}
+
+fn End.compare(self, numerator: Integer, denominator: Integer) -> Int {
+  if denominator.to_int() == 1 {
+    @at.compare(numerator)
+  } else {
+    @at.mul(denominator).compare(numerator)
+  }
 }
 
 pub fn Interval.is_empty(self) -> Bool {

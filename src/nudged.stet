@@ -2,6 +2,7 @@
 // "below 5" as "at most 5 less one nudge", where a nudge is positive but smaller than any amount
 // that matters. A real size is only chosen for it once there's a solution.
 import big { Integer }
+import ./fraction { Fraction }
 import ./interval { End, Interval }
 
 pub data Nudged { whole: Integer, nudges: Integer }
@@ -31,6 +32,12 @@ pub fn Nudged.is_below(self, other: Nudged) -> Bool {
 
 // Returns this number times `fineness`, when a nudge is 1 / `fineness`.
 pub fn Nudged.numerator(self, fineness: Integer) -> Integer { @whole.mul(fineness).add(@nudges) }
+
+// Returns this number divided by `scale`, when a nudge is 1 / `fineness`.
+pub fn Nudged.over(self, take scale: Integer, fineness: Integer) -> Fraction {
+  if @nudges.is_zero() { return Fraction { numerator: @whole, denominator: scale } }
+  Fraction { numerator: @numerator(fineness), denominator: scale.mul(fineness) }
+}
 
 // A closed range.
 pub data Bounds { low: Nudged? = none, high: Nudged? = none }

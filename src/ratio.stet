@@ -66,3 +66,27 @@ pub proof fn numerators_compare(a: Ratio, m: Int, b: Ratio, n: Int, denominator:
   require a.is_quotient(m, denominator), b.is_quotient(n, denominator)
   claim a.equals(b) == (m == n)
 }
+
+// The same for a sum and a product that are written in other terms.
+pub proof fn one_more_product(
+  a: Ratio,
+  m: Int,
+  b: Ratio,
+  n: Int,
+  factor: Int,
+  product: Ratio,
+  sum: Ratio,
+  denominator: Int,
+) {
+  spec scaled = b.times(Ratio.whole(factor))
+
+  require a.is_quotient(m, denominator), b.is_quotient(n, denominator)
+  require product.equals(scaled), sum.equals(a.plus(product))
+
+  claim sum.is_quotient(m + factor * n, denominator)
+
+  numerator_scales(b, n, Ratio.whole(factor), factor, denominator)
+  equality_is_transitive(product, scaled, Ratio { numerator: factor * n, denominator })
+  numerators_add(a, m, product, factor * n, denominator)
+  equality_is_transitive(sum, a.plus(product), Ratio { numerator: m + factor * n, denominator })
+}

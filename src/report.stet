@@ -43,8 +43,6 @@ pub fn describe_all(paper: Paper, findings: [Finding]) -> Text {
 data Offer { name: Text, printed: Text, value: Text, after_value: Text }
 
 fn offers(paper: Paper, values: Values) -> List<Offer> {
-  require values.denominator.sign() > 0
-
   // Each figure has a row, in which a reader would see exactly the value that was checked.
   claim every label in paper.labels {
     if label.role is :figure(_) {
@@ -56,23 +54,32 @@ fn offers(paper: Paper, values: Values) -> List<Offer> {
     numeral.spells(offer.value, paper.world_of(values).named(offer.name))
   }
 
-  denominator = values.denominator.mul(power_of_ten(paper.ticks.places))
   lines = paper.study.lines()
   var rows = List<Offer>()
   for at, label in paper.labels {
     :figure(declaration) = label.role else continue
     suffix = declaration.kind.unit.suffix
     printed = declaration.rounded.map(it => "{it.value.text()}{suffix}") else "?"
-    value = exact_text(values.numerators[at], denominator)
+    numerator = values.fractions[at].numerator
+    denominator = values.fractions[at].denominator.mul(power_of_ten(paper.ticks.places))
+    value = exact_text(numerator, denominator)
     var after_value: Text = suffix
     if value.has('/') {
       // Under the assumed rule too, 12.4999… mustn't be shown as about 12.5 for a printed 12.
       range = paper.study.quantities[at].with_half_up().range(lines)
-      nearby = decimal_within(range, paper.ticks, values.numerators[at], denominator)
+      nearby = decimal_within(range, paper.ticks, numerator, denominator)
       after_value.add(" (about {nearby.text()}{suffix})")
     }
 
     prove paper.world_of(values).names.find(label.name) == at
+    prove numeral.spells(value, paper.world_of(values).named(label.name)) by {
+      spec exact = Ratio { numerator: numerator.value(), denominator: denominator.value() }
+      prove exact.equals(paper.world_of(values).named(label.name))
+      if number_in(value) is some(shown) {
+        ratio.equality_is_transitive(shown, exact, paper.world_of(values).named(label.name))
+      }
+    }
+
     rows.push(Offer { name: label.name, printed, value, after_value })
   }
 

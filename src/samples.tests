@@ -1,5 +1,6 @@
 // Short ways to build studies in tests. Figures are printed in steps of 10 ticks.
 import big { Integer }
+import ./fraction { Fraction }
 import ./interval { End, Interval }
 import ./rounding { Printed }
 import ./study { Equation, Figure, Quantity, Study, Term, Values }
@@ -37,7 +38,8 @@ pub fn shares(percents: [Int], rule: Rule) -> Study {
 }
 
 pub fn values(numerators: [Int], denominator: Int = 1) -> Values {
-  Values { numerators: integers(numerators), denominator: Integer.from_int(denominator) }
+  below = Integer.from_int(denominator)
+  Values { fractions: integers(numerators).map(n => Fraction { numerator: n, denominator: below }) }
 }
 
 pub type Small = Int where -3 <= it <= 3

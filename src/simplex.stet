@@ -7,7 +7,7 @@
 // the search is over when the basic ones are too.
 import big { Integer }
 import sorted { SortedSet }
-import ./divisors { divide_exactly, gcd }
+import ./fraction { Fraction }
 import ./interval { Interval }
 import ./nudged { Bounds, Nudged }
 import ./refutation { Refutation }
@@ -61,9 +61,6 @@ pub fn Solver.propose(edit self, study: Study, lines: Set<Int>) -> Proposal {
   if @search(favorite: none) is some(stuck) { return @conflict(study, lines, stuck) }
   :fit(@exact_values(ranges))
 }
-
-// The denominator is positive.
-pub data Fraction { numerator: Integer, denominator: Integer }
 
 // Returns how far the quantity can go in the direction of `sign`, or none if there's no end. If it
 // can only come close to a number, the result is short of that by too little to pass a whole tick.
@@ -295,26 +292,16 @@ fn lines_behind(study: Study, lines: Set<Int>, variables: [Size]) -> Set<Int> {
 // Chooses a power of ten for the nudge that keeps every quantity in its range. A smaller one would
 // too, so making it smaller for one quantity can't spoil another.
 fn Solver.exact_values(self, ranges: [Interval]) -> Values {
-  one = Integer.from_int(1)
-  var fineness = copy one, common = copy one
+  var fineness = Integer.from_int(1)
   for at, range in ranges {
-    scale = @scale_of(at)
-    while not range.contains(@values[at].numerator(fineness), scale.mul(fineness)) {
+    if @values[at].nudges.is_zero() { continue }
+    while not range.contains(@values[at].numerator(fineness), @scale_of(at).mul(fineness)) {
       fineness = fineness.mul_int(10)
-    }
-
-    if scale != one {
-      common = common.mul(divide_exactly(scale, gcd(common, scale)))
     }
   }
 
-  numerators = List.filled_by(ranges.size, at => {
-    scale = @scale_of(at)
-    @values[at].numerator(fineness)
-      .mul(if scale == one { common } else { divide_exactly(common, scale) })
-  })
-
-  Values { numerators, denominator: common.mul(fineness) }
+  fractions = List.filled_by(ranges.size, at => @values[at].over(@scale_of(at), fineness))
+  Values { fractions }
 }
 
 fn Solver.scale_of(self, variable: Size) -> Integer {

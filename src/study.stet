@@ -4,6 +4,7 @@
 // Everything is counted in *ticks*, a unit so small that each printed number and each rounding
 // boundary is a whole number of them. The unrounded values may be any fractions of a tick.
 import big { Integer }
+import ./fraction { Fraction }
 import ./interval { End, Interval }
 import ./rounding { Printed }
 import ./ratio { Ratio }
@@ -42,14 +43,25 @@ pub fn Study.new(take quantities: List<Quantity>, take equations: List<Equation>
   Study { quantities, equations }
 }
 
-// A value for each quantity, over one denominator.
-pub data Values { numerators: List<Integer>, denominator: Integer }
+// A value for each quantity. One denominator for thousands of rates would have thousands of digits.
+pub data Values { fractions: List<Fraction> }
 
-// The same for claims, where numbers and lists have no limit.
+// The same for claims, over one denominator. Its numbers and lists have no limit.
 pub spec data Point { numerators: List<Int>, denominator: Int }
 
-pub spec fn Values.point(self) -> Point {
-  Point { numerators: @numerators.map(n => n.value()), denominator: @denominator.value() }
+pub spec fn Values.point(self) -> Point { over_one_denominator(@fractions) }
+
+spec fn over_one_denominator(fractions: [Fraction]) -> Point {
+  claim result.denominator > 0 and result.numerators.size == fractions.size
+  claim every at, fraction in fractions { fraction.value().equals(result.at(at)) }
+
+  last = fractions.last() else return Point { numerators: [], denominator: 1 }
+  before = over_one_denominator(fractions[..fractions.size - 1])
+  Point {
+    numerators: before.numerators.map(n => n * last.denominator.value())
+      + [last.numerator.value() * before.denominator],
+    denominator: before.denominator * last.denominator.value(),
+  }
 }
 
 pub spec fn Point.numerator(self, quantity: Int) -> Int { @numerators.get(quantity) else 0 }
@@ -294,11 +306,11 @@ pub fn Study.directions(self) -> Study {
 pub fn Study.accepts(self, lines: Set<Int>, values: Values) -> Bool {
   claim result == @is_fit_by(lines, values.point())
 
-  if values.denominator.sign() <= 0 or values.numerators.size != @quantities.size { return false }
+  if values.fractions.size != @quantities.size { return false }
   for at, quantity in @quantities {
-    if not quantity.range(lines).contains(values.numerators[at], values.denominator) {
-      return false
-    }
+    value = values.fractions[at]
+    proof equals_are_allowed_alike(quantity, lines, value.value(), values.point().at(at))
+    if not quantity.range(lines).contains(value.numerator, value.denominator) { return false }
   }
 
   for equation in @equations {
@@ -311,15 +323,31 @@ pub fn Study.accepts(self, lines: Set<Int>, values: Values) -> Bool {
 fn Equation.holds(self, values: Values) -> Bool {
   claim result == (@total(values.point()) == 0)
 
-  var total = Integer.from_int(0)
+  spec point = values.point()
+  var total = Fraction.whole(Integer.from_int(0))
   for at, term in @terms {
-    invariant total.value()
-      == @terms[..at].sum(done => done.weight.value() * values.point().numerator(done.quantity))
+    invariant total.value().is_quotient(
+      @terms[..at].sum(done => done.weight.value() * point.numerator(done.quantity)),
+      point.denominator,
+    )
 
-    total = total.add(term.weight.mul(values.numerators[term.quantity]))
+    value = values.fractions[term.quantity]
+    product = value.times(term.weight)
+    spec before = total.value()
+    total = total.plus(product)
+    proof ratio.one_more_product(
+      before,
+      @terms[..at].sum(done => done.weight.value() * point.numerator(done.quantity)),
+      value.value(),
+      point.numerator(term.quantity),
+      term.weight.value(),
+      product.value(),
+      total.value(),
+      point.denominator,
+    )
   }
 
-  total.is_zero()
+  total.numerator.is_zero()
 }
 
 pub proof fn equals_are_allowed_alike(quantity: Quantity, lines: Set<Int>, a: Ratio, b: Ratio) {

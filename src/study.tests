@@ -16,8 +16,7 @@ test "a dropped statement isn't checked, but the limits are" {
   expect not halves.accepts(Set.of([3]), values([1001, -1, 1000]))
 }
 
-test "values need a positive denominator and a numerator for each quantity" {
+test "each quantity needs a value" {
   halves = shares([50, 50], :stated(:half_even))
-  expect not halves.accepts(halves.lines(), values([0, 0, 0], 0))
   expect not halves.accepts(halves.lines(), values([500, 500]))
 }

@@ -10,6 +10,7 @@ from pathlib import Path
 # Stands in for src/simplex.stet, and spoils the real solver's answers as $FAULT says.
 FAULTY_SOLVER = """
 import big { Integer }
+import ./fraction { Fraction }
 import ./honest
 import ./refutation { Refutation }
 import ./study { Study, Values }
@@ -34,15 +35,14 @@ pub fn Solver.propose(edit self, study: Study, lines: Set<Int>) -> Proposal {
 
   if fault == "blames a range" { return :conflict(lines, :empty_range(0)) }
   if fault == "acquits" {
-    numerators = List.filled(study.quantities.size, zero)
-    return :fit(Values { numerators, denominator: Integer.from_int(1) })
+    return :fit(Values { fractions: List.filled(study.quantities.size, Fraction.whole(zero)) })
   }
 
   asked = if fault == "uses a dropped line" { study.lines() } else { copy lines }
   match @honest.propose(study, asked) {
     :fit(values) => {
       var spoiled = copy values
-      if fault == "is one out" { spoiled.numerators[0] = values.numerators[0].sub_int(1) }
+      if fault == "is one out" { spoiled.fractions[0].numerator = values.fractions[0].numerator.sub_int(1) }
       :fit(spoiled)
     }
     :conflict(used, refutation) => {
@@ -54,17 +54,17 @@ pub fn Solver.propose(edit self, study: Study, lines: Set<Int>) -> Proposal {
 }
 
 // These faults spoil every call.
-pub fn Solver.furthest(edit self, study: Study, lines: Set<Int>, at: Size, sign: Int) -> honest.Fraction? {
+pub fn Solver.furthest(edit self, study: Study, lines: Set<Int>, at: Size, sign: Int) -> Fraction? {
   fault = Env.get("FAULT").map(name => "{name}") else ""
   if fault == "sees no end" and sign < 0 { return none }
-  made_up = honest.Fraction { numerator: Integer.from_int(1000), denominator: Integer.from_int(1) }
+  made_up = Fraction { numerator: Integer.from_int(1000), denominator: Integer.from_int(1) }
   end = @honest.furthest(study, lines, at, sign) else {
     return if fault == "makes up an end" { made_up } else { none }
   }
 
   // A step is 10 ticks in these studies.
   error = if fault == "goes too far" { 10 } else if fault == "stops short" { -10 } else { 0 }
-  honest.Fraction { ..end, numerator: end.numerator.add(end.denominator.mul_int(error * sign)) }
+  Fraction { ..end, numerator: end.numerator.add(end.denominator.mul_int(error * sign)) }
 }
 """
 
