@@ -5,7 +5,7 @@ import ./interval { End, Interval, Way }
 import ./meaning { Steps }
 import ./mixing
 import ./rounding { Printed }
-import ./simplex { Solver }
+import ./solver { Solver }
 import ./study { Figure, Point, Study, figure_is_alone }
 import ./verdict { decide }
 

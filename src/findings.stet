@@ -2,7 +2,7 @@
 import ./correction { Correction, corrections, offers }
 import ./meaning { Steps }
 import ./parts { Part, split }
-import ./simplex { Solver }
+import ./solver { Solver }
 import ./study { Study }
 import ./verdict { decide, is_minimal_conflict, minimize }
 

@@ -12,8 +12,8 @@ pub type Part {
   // The lines of its statements.
   pub readonly lines: Set<Int>,
   // Where each of its quantities and equations is in the whole study.
-  places: ProofOnly<List<Size>>,
-  rows: ProofOnly<List<Size>>,
+  pub readonly places: List<Size>,
+  pub readonly rows: List<Size>,
 }
   claim every line: Int { @lines.has(line) == @study.has_statement_on(line) }
 
@@ -109,7 +109,8 @@ fn is_fixed(quantity: Quantity) -> Bool {
   quantity.figure is none and quantity.limits.low is some(end) and quantity.limits.high == end
 }
 
-// Adds all that the members are tied to, by equations and by quantities that can vary.
+// Adds all that the members are tied to, by equations and by quantities that can vary, and puts
+// them in the study's order.
 fn Members.grown(take self, whole: Study, users: [List<Size>]) -> Members {
   var members = self, done = 0
   while done < members.quantities.size {
@@ -123,7 +124,10 @@ fn Members.grown(take self, whole: Study, users: [List<Size>]) -> Members {
     }
   }
 
-  members
+  Members {
+    quantities: Set.of(members.quantities.keys().sorted()),
+    equations: Set.of(members.equations.keys().sorted()),
+  }
 }
 
 fn Part.cut(whole: Study, users: [List<Size>], members: Members) -> Part {
@@ -151,8 +155,8 @@ fn Part.cut(whole: Study, users: [List<Size>], members: Members) -> Part {
   Part {
     lines: piece.lines(),
     study: piece,
-    places: proof_only(members.quantities.keys()),
-    rows: proof_only(members.equations.keys()),
+    places: members.quantities.keys(),
+    rows: members.equations.keys(),
   }
 }
 

@@ -1,25 +1,21 @@
 // Searches for values that fit, by the simplex method for bounded variables (Dutertre and de Moura,
-// "A Fast Linear-Arithmetic Solver for DPLL(T)"). Nothing here is trusted: it only proposes
-// answers, with evidence that's checked elsewhere.
+// "A Fast Linear-Arithmetic Solver for DPLL(T)"), in exact arithmetic.
 //
-// There's a variable for each quantity, and after those, one for each equation's total. The rows of
-// the tableau always hold, and the variables that aren't basic are always within their bounds. So
-// the search is over when the basic ones are too.
+// The rows of the tableau always hold, and the variables that aren't basic are always within their
+// bounds. So the search is over when the basic ones are too.
 import big { Integer }
 import sorted { SortedSet }
 import ./fraction { Fraction }
 import ./interval { Interval }
 import ./nudged { Bounds, Nudged }
-import ./refutation { Refutation }
-import ./study { Study, Values }
+import ./search { Obstacle, Outcome }
+import ./study { Study }
 import ./tableau { Row, Tableau }
 
-// A conflict has the lines that its refutation uses.
-pub type Proposal = fit(Values) | conflict(lines: Set<Int>, Refutation)
-
-// Each search starts where the last one ended, so a search of nearly the same lines is quick.
-pub type Solver {
+pub type Simplex {
   tableau: Tableau,
+  // The ranges that the bounds were made from. Few of them change from one search to the next.
+  ranges: List<Interval>,
   bounds: List<Bounds>,
   // Each variable's value. A basic one's is multiplied by its row's scale, to keep it whole.
   values: List<Nudged>,
@@ -28,7 +24,7 @@ pub type Solver {
 }
 
 // Starts from the values as they were printed, which are seldom far from ones that fit.
-pub fn Solver.new(study: Study) -> Solver {
+pub fn Simplex.new(study: Study) -> Simplex {
   first_total = study.quantities.size
   count = first_total + study.equations.size
   var tableau = Tableau.new(count)
@@ -36,43 +32,37 @@ pub fn Solver.new(study: Study) -> Solver {
     tableau.define(first_total + at, equation.terms.map(term => (term.quantity, term.weight)))
   }
 
-  var solver = Solver {
+  var simplex = Simplex {
     tableau,
+    ranges: List.filled(count, Interval {}),
     bounds: List.filled(count, Bounds {}),
     values: List.filled(count, Nudged.zero()),
   }
 
   for at, quantity in study.quantities {
-    if quantity.figure is some(figure) { solver.move(at, Nudged.of(figure.printed.value())) }
+    if quantity.figure is some(figure) { simplex.move(at, Nudged.of(figure.printed.value())) }
   }
 
-  solver
+  simplex
 }
 
-// Decides whether the statements on these lines agree. The study has to have the equations of the
-// one given to `new`, but its quantities may have other ranges.
-pub fn Solver.propose(edit self, study: Study, lines: Set<Int>) -> Proposal {
-  ranges = study.quantities.map(quantity => quantity.range(lines))
-  if ranges.find_where(range => range.is_empty()) is some(at) {
-    return :conflict(lines_behind(study, lines, [Size(at)]), :empty_range(at))
+pub fn Simplex.solve(edit self, take ranges: List<Interval>) -> Outcome {
+  @set_ranges(ranges)
+  if @search(favorite: none) is some(stuck) {
+    :stuck(@obstacle(stuck))
+  } else {
+    :fit(@exact_values())
   }
-
-  @set_all_bounds(study, lines, ranges)
-  if @search(favorite: none) is some(stuck) { return @conflict(study, lines, stuck) }
-  :fit(@exact_values(ranges))
 }
 
-// Returns how far the quantity can go in the direction of `sign`, or none if there's no end. If it
-// can only come close to a number, the result is short of that by too little to pass a whole tick.
-// The statements on these lines have to agree.
-pub fn Solver.furthest(
+// Returns what `Solver.furthest` does.
+pub fn Simplex.furthest(
   edit self,
-  study: Study,
-  lines: Set<Int>,
+  take ranges: List<Interval>,
   quantity: Size,
   sign: Int,
 ) -> Fraction? {
-  @set_all_bounds(study, lines, study.quantities.map(it => it.range(lines)))
+  @set_ranges(ranges)
 
   // If the quantity takes up the slack, the others can stay where the last call pushed them.
   if @search(favorite: quantity) is not none { panic("the statements don't agree") }
@@ -92,7 +82,7 @@ pub fn Solver.furthest(
 }
 
 // Returns a variable that isn't basic, and which way it has room to go, to move this one by `sign`.
-fn Solver.mover(self, variable: Size, sign: Int, is_stalled: Bool) -> (Size, Int)? {
+fn Simplex.mover(self, variable: Size, sign: Int, is_stalled: Bool) -> (Size, Int)? {
   if @tableau.row_of[variable] is some(at) {
     row = @tableau.rows[at]
     entering = try @best_helper(row, sign, is_stalled, favorite: none)
@@ -102,15 +92,15 @@ fn Solver.mover(self, variable: Size, sign: Int, is_stalled: Bool) -> (Size, Int
   if @has_room(variable, sign) { (variable, sign) } else { none }
 }
 
-fn Solver.set_all_bounds(edit self, study: Study, lines: Set<Int>, ranges: [Interval]) {
-  for at, range in ranges { @set_bounds(at, Bounds.of(range)) }
-  for at, equation in study.equations {
-    end: Nudged? = if lines.has(equation.line) { Nudged.zero() } else { none }
-    @set_bounds(ranges.size + at, Bounds { low: end, high: end })
+fn Simplex.set_ranges(edit self, take ranges: List<Interval>) {
+  for at, range in ranges {
+    if range != @ranges[at] { @set_bounds(at, Bounds.of(range)) }
   }
+
+  @ranges = ranges
 }
 
-fn Solver.set_bounds(edit self, variable: Size, take bounds: Bounds) {
+fn Simplex.set_bounds(edit self, variable: Size, take bounds: Bounds) {
   if @tableau.row_of[variable] is not none {
     _ = @unchecked.add(variable)
   } else if bounds.correction(@values[variable], Integer.from_int(1)) is some(correction) {
@@ -121,7 +111,7 @@ fn Solver.set_bounds(edit self, variable: Size, take bounds: Bounds) {
 }
 
 // Gives a new value to a variable that isn't basic. The basic ones follow.
-fn Solver.move(edit self, variable: Size, target: Nudged) {
+fn Simplex.move(edit self, variable: Size, target: Nudged) {
   change = target.sub(@values[variable])
   @values[variable] = target
   for at in @tableau.columns[variable] {
@@ -136,16 +126,17 @@ data Stuck { row: Size, sign: Int }
 
 // Brings the basic variables into their bounds one at a time, and never lets one back out. It
 // moves the favorite, if there is one, before any other.
-fn Solver.search(edit self, favorite: Size?) -> Stuck? {
-  while @unchecked.pop_first() is some(variable) {
+fn Simplex.search(edit self, favorite: Size?) -> Stuck? {
+  while @unchecked.first() is some(variable) {
     if @repair(variable, favorite) is some(stuck) { return stuck }
+    _ = @unchecked.remove(variable)
   }
 
   none
 }
 
 // Moves a variable toward its bounds until it's within them, or can go no further.
-fn Solver.repair(edit self, variable: Size, favorite: Size?) -> Stuck? {
+fn Simplex.repair(edit self, variable: Size, favorite: Size?) -> Stuck? {
   var is_stalled = false
   while @tableau.row_of[variable] is some(at) {
     row = @tableau.rows[at]
@@ -166,7 +157,7 @@ fn Solver.repair(edit self, variable: Size, favorite: Size?) -> Stuck? {
 
 // The largest weight tends to get there in the fewest steps. But only steps that go nowhere can
 // form a circle, so after one of those, Bland's rule takes the lowest variable.
-fn Solver.best_helper(self, row: Row, sign: Int, is_stalled: Bool, favorite: Size?) -> Size? {
+fn Simplex.best_helper(self, row: Row, sign: Int, is_stalled: Bool, favorite: Size?) -> Size? {
   helpers = @helpers(row, sign)
   if is_stalled { return helpers.min() }
   if favorite is some(variable) and helpers.has(variable) {
@@ -176,7 +167,7 @@ fn Solver.best_helper(self, row: Row, sign: Int, is_stalled: Bool, favorite: Siz
   }
 }
 
-fn Solver.advance(edit self, entering: Size, stop: Stop) {
+fn Simplex.advance(edit self, entering: Size, stop: Stop) {
   if @tableau.row_of[stop.variable] is some(blocking) {
     @pivot(blocking, entering, stop.bound)
   } else {
@@ -197,7 +188,7 @@ fn heaviest(row: Row, variables: [Size]) -> Size? {
 data Stop { variable: Size, bound: Nudged, gap: Nudged, speed: Integer }
 
 // `velocity` is how much the variable's entry in `values` changes as the entering one moves by 1.
-fn Solver.stop_at(self, variable: Size, bound: Nudged, velocity: Integer) -> Stop {
+fn Simplex.stop_at(self, variable: Size, bound: Nudged, velocity: Integer) -> Stop {
   gap = bound.mul(@scale_of(variable)).sub(@values[variable])
   Stop {
     variable,
@@ -215,7 +206,7 @@ fn Stop.comes_before(self, other: Stop) -> Bool {
 }
 
 // Returns the first bound that's met as `entering` moves by `sign`, which is `goal` at the latest.
-fn Solver.first_stop(self, entering: Size, sign: Int, take goal: Stop?) -> Stop? {
+fn Simplex.first_stop(self, entering: Size, sign: Int, take goal: Stop?) -> Stop? {
   var velocities: List<(Size, Integer)> = [(entering, Integer.from_int(sign))]
   for at in @tableau.columns[entering] {
     row = @tableau.rows[at]
@@ -235,19 +226,19 @@ fn Solver.first_stop(self, entering: Size, sign: Int, take goal: Stop?) -> Stop?
 }
 
 // Returns the variables that have room to move the row's basic variable by `sign`.
-fn Solver.helpers(self, row: Row, sign: Int) -> List<Size> {
+fn Simplex.helpers(self, row: Row, sign: Int) -> List<Size> {
   row.weights.filter_map((variable, weight) => {
     if @has_room(variable, sign * weight.sign()) { some(variable) } else { none }
   })
 }
 
 // The variable mustn't be basic.
-fn Solver.has_room(self, variable: Size, sign: Int) -> Bool {
+fn Simplex.has_room(self, variable: Size, sign: Int) -> Bool {
   not (@bounds[variable].end_toward(sign) is some(bound) and bound == @values[variable])
 }
 
 // Puts the row's basic variable at `target`, and makes `entering` basic in its place.
-fn Solver.pivot(edit self, at: Size, entering: Size, target: Nudged) {
+fn Simplex.pivot(edit self, at: Size, entering: Size, target: Nudged) {
   leaving = @tableau.rows[at].basic
   @tableau.pivot(at, entering)
   @values[leaving] = target
@@ -261,10 +252,10 @@ fn Solver.pivot(edit self, at: Size, entering: Size, target: Nudged) {
 }
 
 // A row is a sum of multiples of the equations, and its weights for their totals say which.
-fn Solver.conflict(self, study: Study, lines: Set<Int>, stuck: Stuck) -> Proposal {
+fn Simplex.obstacle(self, stuck: Stuck) -> Obstacle {
   row = @tableau.rows[stuck.row]
-  multipliers = List.filled_by(study.equations.size, at => {
-    total = study.quantities.size + at
+  multipliers = List.filled_by(@tableau.rows.size, at => {
+    total = @quantity_count() + at
     weight = if total == row.basic {
       row.scale.neg()
     } else {
@@ -274,36 +265,25 @@ fn Solver.conflict(self, study: Study, lines: Set<Int>, stuck: Stuck) -> Proposa
     weight.mul_int(stuck.sign)
   })
 
-  :conflict(lines_behind(study, lines, row.weights.keys() + [row.basic]), :combination(multipliers))
+  Obstacle { multipliers, variables: row.weights.keys() + [row.basic] }
 }
 
-// Returns those of the lines that put bounds on these variables.
-fn lines_behind(study: Study, lines: Set<Int>, variables: [Size]) -> Set<Int> {
-  first_total = study.quantities.size
-  Set.of(variables.filter_map(variable => {
-    if variable < first_total {
-      study.quantities[variable].figure?.line
-    } else {
-      study.equations[variable - first_total].line
-    }
-  })).intersection(lines)
-}
+fn Simplex.quantity_count(self) -> Size { @values.size - @tableau.rows.size }
 
 // Chooses a power of ten for the nudge that keeps every quantity in its range. A smaller one would
 // too, so making it smaller for one quantity can't spoil another.
-fn Solver.exact_values(self, ranges: [Interval]) -> Values {
+fn Simplex.exact_values(self) -> List<Fraction> {
   var fineness = Integer.from_int(1)
-  for at, range in ranges {
+  for at, range in @ranges {
     if @values[at].nudges.is_zero() { continue }
     while not range.contains(@values[at].numerator(fineness), @scale_of(at).mul(fineness)) {
       fineness = fineness.mul_int(10)
     }
   }
 
-  fractions = List.filled_by(ranges.size, at => @values[at].over(@scale_of(at), fineness))
-  Values { fractions }
+  List.filled_by(@quantity_count(), at => @values[at].over(@scale_of(at), fineness))
 }
 
-fn Solver.scale_of(self, variable: Size) -> Integer {
+fn Simplex.scale_of(self, variable: Size) -> Integer {
   if @tableau.row_of[variable] is some(at) { @tableau.rows[at].scale } else { Integer.from_int(1) }
 }

@@ -1,6 +1,6 @@
 // Reaches a verdict on a study. The solver proposes each answer, and it only counts once its
 // evidence has passed a proved check.
-import ./simplex { Solver }
+import ./solver { Solver }
 import ./study { Point, Study, Values }
 
 pub type Verdict = consistent(Values) | conflict(lines: Set<Int>)

@@ -7,7 +7,7 @@ import subprocess
 import tempfile
 from pathlib import Path
 
-# Stands in for src/simplex.stet, and spoils the real solver's answers as $FAULT says.
+# Stands in for src/solver.stet, and spoils the real solver's answers as $FAULT says.
 FAULTY_SOLVER = """
 import big { Integer }
 import ./fraction { Fraction }
@@ -106,8 +106,8 @@ with tempfile.TemporaryDirectory() as name:
     folder = Path(name)
     source = Path(__file__).resolve().parent.parent / "src"
     shutil.copytree(source, folder, ignore=shutil.ignore_patterns("*.tests"), dirs_exist_ok=True)
-    (folder / "simplex.stet").rename(folder / "honest.stet")
-    (folder / "simplex.stet").write_text(FAULTY_SOLVER)
+    (folder / "solver.stet").rename(folder / "honest.stet")
+    (folder / "solver.stet").write_text(FAULTY_SOLVER)
     subprocess.run(["stet", "build", "main.stet", "--dev", "-o", "faulty"], cwd=folder, check=True)
 
     for study, fault, call, message in CASES:
