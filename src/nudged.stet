@@ -2,6 +2,7 @@
 // "below 5" as "at most 5 less one nudge", where a nudge is positive but smaller than any amount
 // that matters. A real size is only chosen for it once there's a solution.
 import big { Integer }
+import ./divisors { divide_exactly }
 import ./fraction { Fraction }
 import ./interval { End, Interval }
 
@@ -23,6 +24,10 @@ pub fn Nudged.sub(self, other: Nudged) -> Nudged {
 
 pub fn Nudged.mul(self, factor: Integer) -> Nudged {
   Nudged { whole: @whole.mul(factor), nudges: @nudges.mul(factor) }
+}
+
+pub fn Nudged.divide_exactly(self, divisor: Integer) -> Nudged {
+  Nudged { whole: divide_exactly(@whole, divisor), nudges: divide_exactly(@nudges, divisor) }
 }
 
 pub fn Nudged.is_below(self, other: Nudged) -> Bool {

@@ -240,14 +240,23 @@ fn Simplex.has_room(self, variable: Size, sign: Int) -> Bool {
 // Puts the row's basic variable at `target`, and makes `entering` basic in its place.
 fn Simplex.pivot(edit self, at: Size, entering: Size, target: Nudged) {
   leaving = @tableau.rows[at].basic
+
+  // `entering` moves by `gap / speed`. Each new value is a fraction until its row has a new scale.
+  gap = target.mul(@scale_of(leaving)).sub(@values[leaving])
+  speed = copy @tableau.rows[at].weight(entering)
+  var moved: List<(Size, Nudged, Integer)> = [
+    (entering, @values[entering].mul(speed).add(gap), speed),
+  ]
+  for other in @tableau.columns[entering] {
+    row = @tableau.rows[other]
+    numerator = @values[row.basic].mul(speed).add(gap.mul(row.weight(entering)))
+    moved.push((row.basic, numerator, row.scale.mul(speed)))
+  }
+
   @tableau.pivot(at, entering)
-  @values[leaving] = target
-  for changed in @tableau.columns[leaving] {
-    row = @tableau.rows[changed]
-    var sum = Nudged.zero()
-    for variable, weight in row.weights { sum = sum.add(@values[variable].mul(weight)) }
-    @values[row.basic] = sum
-    _ = @unchecked.add(row.basic)
+  for (variable, numerator, denominator) in moved {
+    @values[variable] = numerator.mul(@scale_of(variable)).divide_exactly(denominator)
+    _ = @unchecked.add(variable)
   }
 }
 

@@ -49,8 +49,15 @@ pub fn Tableau.pivot(edit self, at: Size, entering: Size) {
 }
 
 fn Tableau.substitute(edit self, at: Size, solved: Row) {
-  factor = @rows[at].remove(solved.basic)
-  @rows[at].update_all(number => number.mul(solved.scale))
+  // What cancels needn't be multiplied into the whole of a long row, only to be divided out again.
+  old_weight = @rows[at].remove(solved.basic)
+  common = gcd(old_weight, solved.scale)
+  factor = divide_exactly(old_weight, common)
+  if common != solved.scale {
+    rest = divide_exactly(solved.scale, common)
+    @rows[at].update_all(number => number.mul(rest))
+  }
+
   for variable, weight in solved.weights { @add_weight(at, variable, weight.mul(factor)) }
   @rows[at].reduce()
 }
