@@ -3,8 +3,8 @@
 import os
 import random
 
-from reference import Study, check_dropping, check_values, read_conflict, run
-from tables import counties, misprinted
+from reference import Study, check_dropping, check_values, read_conflict, read_findings, run
+from tables import counties, misprinted, question, totals
 
 HALF_UP = ["rounding half-up"]
 
@@ -35,6 +35,26 @@ def check_conflict(name, lines, limit):
         check_dropping(study, conflict, dropped)
 
 
+def check_all(name, lines, limit, **slip):
+    """Misprints one figure, whose true value then has to be among the corrections."""
+    study, [figure] = Study("\n".join(misprinted(lines, **slip))), slip
+    result = timed(name, study, limit, "--all")
+    assert result.returncode == 1, result.stderr
+    [finding] = read_findings(study, result.stdout, run(study.source).stdout)
+    line = study.declared_on[figure]
+    low, high = finding.offers[line]
+    assert low <= Study("\n".join(lines)).statements[line].value <= high
+
+
+FOUR_WAY, LONG, CUBE = (2, 4, 5, 6), (2, 18, 20), (10, 10, 10)
+for seed in range(1, 4):
+    for shape in [FOUR_WAY, LONG]:
+        check_consistent(f"{shape} totals, seed {seed}", HALF_UP + totals(shape, seed), 10)
+check_consistent(f"{CUBE} totals", HALF_UP + totals(CUBE, 1), 30)
+check_conflict("a misprinted cell", HALF_UP + misprinted(totals(FOUR_WAY, 1), c_1_2_3_4=50), 10)
+check_all("a misprinted cell", HALF_UP + totals(FOUR_WAY, 1), 30, c_1_2_3_4=50)
+for seed in range(1, 10):
+    check_consistent(f"a question, seed {seed}", HALF_UP + question(30, seed), 10)
 check_conflict("a wrong national rate", HALF_UP + misprinted(counties(3143, 1), all=1), 30)
 
 # Only the counts show the smallest of these slips, and the largest needs few of the counties.
