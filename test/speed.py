@@ -1,9 +1,11 @@
 #!/usr/bin/env python3
-"""Holds the built program to the times in NOTES.md, and checks each report by reference.py."""
+"""Holds the built program to the times in NOTES.md, and checks each report by reference.py.
+slow/large.sh has it draw more tables."""
 import os
 import random
+from decimal import Decimal
 
-from reference import Study, check_dropping, check_values, read_conflict, read_findings, run
+from reference import RULES, Study, check_dropping, check_values, read_conflict, read_findings, run
 from tables import counties, misprinted, question, totals
 
 HALF_UP = ["rounding half-up"]
@@ -30,7 +32,11 @@ def check_conflict(name, lines, limit):
     study = Study("\n".join(lines))
     result = timed(name, study, limit)
     assert result.returncode == 1, result.stderr
-    conflict, _ = read_conflict(study, result.stdout)
+    check_some_drops(study, result.stdout)
+
+
+def check_some_drops(study, report):
+    conflict, _ = read_conflict(study, report)
     for dropped in random.Random(1).sample(conflict, 2):
         check_dropping(study, conflict, dropped)
 
@@ -56,10 +62,27 @@ check_all("a misprinted cell", HALF_UP + totals(FOUR_WAY, 1), 30, c_1_2_3_4=50)
 for seed in range(1, 10):
     check_consistent(f"a question, seed {seed}", HALF_UP + question(30, seed), 10)
 check_conflict("a wrong national rate", HALF_UP + misprinted(counties(3143, 1), all=1), 30)
+check_consistent("a right national rate", counties(3143, 5), 30)
+
+# Other tables of these shapes, by any rule, and with slips that no one line may show.
+for seed in range(10, 10 + int(os.environ.get("TABLES", 8))):
+    rng = random.Random(seed)
+    rule = rng.choice(RULES)
+    heading, rule = rng.choice([([f"rounding {rule}"], rule), ([], "half-up")])
+    shape = [FOUR_WAY, LONG, CUBE, None][seed % 4]
+    lines = totals(shape, seed, rule, rng.choice([1, 100])) if shape else question(30, seed, rule)
+    name, limit = f"{shape or 'question'} {heading}, seed {seed}", 30 if shape == CUBE else 10
+    check_consistent(name, heading + lines, limit)
+
+    figure = rng.choice([line.split()[1] for line in lines if line.startswith(("total", "percent"))])
+    slip = rng.choice([2, 3, 50]) * Decimal("1" if shape else "0.1")
+    study = Study("\n".join(heading + misprinted(lines, **{figure: slip})))
+    result = timed(f"{name}, {figure} out by {slip}", study, limit)
+    {0: check_values, 1: check_some_drops}[result.returncode](study, result.stdout)
 
 # Only the counts show the smallest of these slips, and the largest needs few of the counties.
-for seed, slip in enumerate(["0.1", "-1", "36"], 2):
-    heading, rule = [(HALF_UP, "half-up"), ([], "half-even")][seed % 2]
-    lines = heading + misprinted(counties(3143, seed, rule), all=slip)
-    check_conflict(f"a national rate that's out by {slip}", lines, 30)
-check_consistent("a right national rate", counties(3143, 5), 30)
+if "TABLES" in os.environ:
+    for seed, slip in enumerate(["0.1", "-1", "36"], 2):
+        heading, rule = [(HALF_UP, "half-up"), ([], "half-even")][seed % 2]
+        lines = heading + misprinted(counties(3143, seed, rule), all=slip)
+        check_conflict(f"a national rate that's out by {slip}", lines, 30)
