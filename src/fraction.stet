@@ -41,6 +41,23 @@ pub fn Fraction.plus(take self, other: Fraction) -> Fraction {
   }
 }
 
+// The divisor has to be positive. The result is in lowest terms.
+pub fn Fraction.over(self, divisor: Integer) -> Fraction {
+  denominator = @denominator.mul(divisor)
+  common = gcd(@numerator, denominator)
+  Fraction {
+    numerator: divide_exactly(@numerator, common),
+    denominator: divide_exactly(denominator, common),
+  }
+}
+
+// Each weight's key is the position of its value.
+pub fn weighted_sum(weights: Map<Size, Integer>, values: [Fraction]) -> Fraction {
+  var sum = Fraction.whole(Integer.from_int(0))
+  for at, weight in weights { sum = sum.plus(values[at].times(weight)) }
+  sum
+}
+
 test "rates that are weighted by their own sizes add up to a whole number" {
   var total = Fraction.whole(Integer.from_int(0))
   for size in [7, 11, 13].map(n => Integer.from_int(n)) {

@@ -48,6 +48,20 @@ pub fn Tableau.pivot(edit self, at: Size, entering: Size) {
   }
 }
 
+// Takes a row's basic variable to be zero, solves the row for `unknown`, and substitutes that into
+// the rest. Returns the solved row, and leaves an empty one in its place.
+pub fn Tableau.eliminate(edit self, at: Size, unknown: Size) -> Row {
+  zero = @rows[at].basic
+  var solved =
+    replace(edit @rows[at], Row { basic: zero, scale: Integer.from_int(1), weights: Map() })
+  for variable, _ in solved.weights { _ = @columns[variable].swap_remove(at) }
+  solved.solve_for(unknown)
+  _ = solved.remove(zero)
+  solved.reduce()
+  for other in replace(edit @columns[unknown], Set()) { @substitute(other, solved) }
+  solved
+}
+
 fn Tableau.substitute(edit self, at: Size, solved: Row) {
   // What cancels needn't be multiplied into the whole of a long row, only to be divided out again.
   old_weight = @rows[at].remove(solved.basic)
