@@ -55,7 +55,10 @@ pub fn Estimate.search(edit self, edit variables: [Variable]) -> Size? {
   var prices = variables.map(_ => Price { up: 1.0 + @rng.float(), down: 1.0 + @rng.float() })
   var largest = 0.0
   for _ in 0..20 * variables.size {
-    for variable in variables { largest = max(largest, variable.value.abs()) }
+    for variable in variables {
+      largest = max(largest, variable.value.abs() + variable.nearest_allowed().abs())
+    }
+
     row = @worst_row(variables, noise * largest) else return none
     if not @repair(edit variables, edit prices, row, noise * largest) { return @basics[row] }
   }

@@ -58,6 +58,16 @@ pub fn weighted_sum(weights: Map<Size, Integer>, values: [Fraction]) -> Fraction
   sum
 }
 
+// Returns the fractions times their least common denominator.
+pub fn in_proportion(fractions: [Fraction]) -> List<Integer> {
+  var common = Integer.from_int(1)
+  for it in fractions {
+    common = common.mul(divide_exactly(it.denominator, gcd(common, it.denominator)))
+  }
+
+  fractions.map(it => it.numerator.mul(divide_exactly(common, it.denominator)))
+}
+
 test "rates that are weighted by their own sizes add up to a whole number" {
   var total = Fraction.whole(Integer.from_int(0))
   for size in [7, 11, 13].map(n => Integer.from_int(n)) {

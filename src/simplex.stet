@@ -12,6 +12,9 @@ import ./search { Obstacle, Outcome }
 import ./study { Study }
 import ./tableau { Row, Tableau }
 
+// The search has used up its allowance. The next one carries on from where it stopped.
+pub data TooSlow {}
+
 pub type Simplex {
   tableau: Tableau,
   // The ranges that the bounds were made from. Few of them change from one search to the next.
@@ -21,6 +24,8 @@ pub type Simplex {
   values: List<Nudged>,
   // Includes every basic variable that's out of its bounds.
   unchecked: SortedSet<Size> = SortedSet.new(),
+  // How much more this search's pivots may cost.
+  allowance: Int = 0,
 }
 
 // Starts from the values as they were printed, which are seldom far from ones that fit.
@@ -46,7 +51,8 @@ pub fn Simplex.new(study: Study) -> Simplex {
   simplex
 }
 
-pub fn Simplex.solve(edit self, take ranges: List<Interval>) -> Outcome {
+pub fn Simplex.solve(edit self, ranges: [Interval], allowance: Int) -> Outcome {
+  @allowance = allowance
   @set_ranges(ranges)
   if @search(favorite: none) is some(stuck) {
     :stuck(@obstacle(stuck))
@@ -58,10 +64,12 @@ pub fn Simplex.solve(edit self, take ranges: List<Interval>) -> Outcome {
 // Returns what `Solver.furthest` does.
 pub fn Simplex.furthest(
   edit self,
-  take ranges: List<Interval>,
+  ranges: [Interval],
   quantity: Size,
   sign: Int,
+  allowance: Int,
 ) -> Fraction? {
+  @allowance = allowance
   @set_ranges(ranges)
 
   // If the quantity takes up the slack, the others can stay where the last call pushed them.
@@ -92,12 +100,13 @@ fn Simplex.mover(self, variable: Size, sign: Int, is_stalled: Bool) -> (Size, In
   if @has_room(variable, sign) { (variable, sign) } else { none }
 }
 
-fn Simplex.set_ranges(edit self, take ranges: List<Interval>) {
+fn Simplex.set_ranges(edit self, ranges: [Interval]) {
   for at, range in ranges {
-    if range != @ranges[at] { @set_bounds(at, Bounds.of(range)) }
+    if range != @ranges[at] {
+      @ranges[at] = range
+      @set_bounds(at, Bounds.of(range))
+    }
   }
-
-  @ranges = ranges
 }
 
 fn Simplex.set_bounds(edit self, variable: Size, take bounds: Bounds) {
@@ -169,6 +178,8 @@ fn Simplex.best_helper(self, row: Row, sign: Int, is_stalled: Bool, favorite: Si
 
 fn Simplex.advance(edit self, entering: Size, stop: Stop) {
   if @tableau.row_of[stop.variable] is some(blocking) {
+    @allowance -= @tableau.pivot_cost(blocking, entering)
+    if @allowance < 0 { fail TooSlow {} }
     @pivot(blocking, entering, stop.bound)
   } else {
     @move(entering, stop.bound)

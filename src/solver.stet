@@ -4,9 +4,9 @@ import big { Integer }
 import ./fraction { Fraction }
 import ./interval { End, Interval }
 import ./parts { Part }
+import ./piece { Piece }
 import ./refutation { Refutation }
 import ./search { Obstacle }
-import ./simplex { Simplex }
 import ./study { Study, Values }
 
 // A conflict has the lines that its refutation uses.
@@ -15,11 +15,9 @@ pub type Proposal = fit(Values) | conflict(lines: Set<Int>, Refutation)
 // Each search starts where the last one ended, so a search of nearly the same lines is quick.
 pub type Solver { pieces: List<Piece> }
 
-type Piece { part: Part, simplex: Simplex }
-
 pub fn Solver.new(study: Study) -> Solver {
   in_order = parts.split(study).sorted_by(part => part.rows[..])
-  Solver { pieces: in_order.map(part => Piece { part, simplex: Simplex.new(part.study) }) }
+  Solver { pieces: in_order.map(part => Piece.new(part)) }
 }
 
 // Decides whether the statements on these lines agree. The study has to have the equations of the
@@ -32,7 +30,7 @@ pub fn Solver.propose(edit self, study: Study, lines: Set<Int>) -> Proposal {
 
   var found = List<Fraction?>.filled(ranges.size, none)
   for edit piece in @pieces {
-    match take piece.simplex.solve(ranges_in(piece.part, ranges, lines)) {
+    match take piece.solve(ranges_in(piece.part, ranges, lines)) {
       :fit(values) => for at, value in take values { found[piece.part.places[at]] = value }
       :stuck(obstacle) => return conflict(study, lines, piece.part, obstacle)
     }
@@ -56,7 +54,7 @@ pub fn Solver.furthest(
   ranges = study.quantities.map(it => it.range(lines))
   for edit piece in @pieces {
     at = piece.part.places.find(quantity) else continue
-    return piece.simplex.furthest(ranges_in(piece.part, ranges, lines), at, sign)
+    return piece.furthest(ranges_in(piece.part, ranges, lines), at, sign)
   }
 
   panic("the quantity is in none of the parts")

@@ -48,6 +48,12 @@ pub fn Tableau.pivot(edit self, at: Size, entering: Size) {
   }
 }
 
+// Returns roughly how many words of numbers that pivot would write.
+pub fn Tableau.pivot_cost(self, at: Size, entering: Size) -> Int {
+  row = @rows[at]
+  @columns[entering].size * row.weights.size * row.weight(entering).magnitude.limbs.size
+}
+
 // Takes a row's basic variable to be zero, solves the row for `unknown`, and substitutes that into
 // the rest. Returns the solved row, and leaves an empty one in its place.
 pub fn Tableau.eliminate(edit self, at: Size, unknown: Size) -> Row {

@@ -1,0 +1,25 @@
+import big { Integer }
+import ./interval { End }
+import ./numeral { power_of_ten }
+import ./samples { between, equation }
+import ./study { Quantity, Study }
+
+// Returns a piece that has split `whole` into thirds, though its tableau could afford no pivot.
+fn after_thirds_of(whole: Integer) -> Piece {
+  end = End { at: whole }
+  ranges: List<Interval> = [Interval {}, Interval { low: end, high: end }]
+  study = Study.new(ranges.map(limits => Quantity { limits }), [equation(1, [3, -1])])
+  var piece = Piece.new(parts.split(study)[0])
+  piece.allowance = 1
+  expect piece.solve(ranges + [between(0, 0)]) is :fit(values)
+    and values[0] == Fraction { numerator: whole, denominator: Integer.from_int(3) }
+  piece
+}
+
+test "floats take over once the tableau has used up its allowance" {
+  expect after_thirds_of(power_of_ten(each(2, 40))).guided is not none
+}
+
+test "the tableau carries on if the numbers are too large for floats" {
+  expect after_thirds_of(power_of_ten(400)).guided is none
+}
