@@ -10,9 +10,14 @@ pub fn solve(equations: [List<(Size, Integer)>]) -> List<Fraction>? {
   var tableau = Tableau.new(2 * count + 1)
   for at, terms in equations { tableau.define(count + 1 + at, terms) }
 
-  var solved = List<Row>()
+  var rows = Sizes {}, unknowns = Sizes {}, solved = List<Row>()
+  var changed_rows = List.filled_by(count, at => Size(at)), changed_unknowns = copy changed_rows
   for _ in 0..count {
-    (at, unknown) = try next_pivot(tableau)
+    shortest = try rows.smallest(changed_rows, at => tableau.rows[at].weights.size)
+    rarest = try unknowns.smallest(changed_unknowns, at => tableau.columns[at].size)
+    (at, unknown) = try best_pivot(tableau, shortest, rarest)
+    changed_rows = tableau.columns[unknown].keys()
+    changed_unknowns = unknowns_in(tableau, at)
     solved.push(tableau.eliminate(at, unknown))
   }
 
@@ -25,18 +30,29 @@ pub fn solve(equations: [List<(Size, Integer)>]) -> List<Fraction>? {
   values
 }
 
-// Picks a row and an unknown that will add few terms to the other rows, by Markowitz's rule. It
-// only tries the shortest row and the rarest unknown.
-fn next_pivot(tableau: Tableau) -> (Size, Size)? {
-  count = tableau.rows.size
-  shortest = try tableau.rows.find_min_by(row => (row.weights.is_empty(), row.weights.size))
-  rarest = try tableau.columns[..count].find_min_by(rows => (rows.is_empty(), rows.size))
-  var choices = tableau.columns[rarest].keys().map(at => (at, Size(rarest)))
-  for unknown, _ in tableau.rows[shortest].weights {
-    if unknown < count { choices.push((shortest, unknown)) }
-  }
+// Picks a row and an unknown that will add few terms to the other rows, by Markowitz's rule.
+fn best_pivot(tableau: Tableau, shortest_row: Size, rarest_unknown: Size) -> (Size, Size)? {
+  choices = tableau.columns[rarest_unknown].keys().map(at => (at, rarest_unknown))
+    + unknowns_in(tableau, shortest_row).map(unknown => (shortest_row, unknown))
+  choices.min_by(((at, unknown)) => {
+    (tableau.rows[at].weights.size - 1) * (tableau.columns[unknown].size - 1)
+  })
+}
 
-  choices.min_by(
-    ((at, unknown)) => (tableau.rows[at].weights.size - 1) * (tableau.columns[unknown].size - 1)
-  )
+fn unknowns_in(tableau: Tableau, row: Size) -> List<Size> {
+  tableau.rows[row].weights.keys().filter(variable => variable < tableau.rows.size)
+}
+
+// Each entry is a size and a position. Those that are out of date are only dropped when they come
+// up.
+type Sizes { entries: Heap<(Int, Size)> = Heap() }
+
+// Returns the position whose size is the smallest above zero.
+fn Sizes.smallest(edit self, changed: [Size], size_of: fn(Size) -> Int) -> Size? {
+  for at in changed { @entries.push((size_of(at), at), (a, b) => a < b) }
+  loop {
+    (size, at) = try @entries.peek()
+    if size > 0 and size == size_of(at) { return at }
+    _ = @entries.pop((a, b) => a < b)
+  }
 }
