@@ -1,15 +1,16 @@
 // Chooses how to search one part of a study. The exact tableau is the quickest while it stays
-// sparse, so it goes first, and floating point only guides the search once that has used up its
-// allowance.
+// sparse, or has little to do. So it always goes first, and floats only guide the search once it
+// has used up its allowance.
 //
 // If the floats get lost, the tableau carries on with twice the allowance. So in the end it has all
 // that it needs, and no study goes without an answer.
+import ./estimate { Lost }
 import ./fraction { Fraction }
 import ./guided { Guided }
 import ./interval { Interval }
 import ./parts { Part }
 import ./search { Outcome }
-import ./simplex { Simplex }
+import ./simplex { Simplex, TooSlow }
 
 pub type Piece {
   pub readonly part: Part,
@@ -28,32 +29,35 @@ pub fn Piece.new(take part: Part) -> Piece {
 }
 
 pub fn Piece.solve(edit self, ranges: [Interval]) -> Outcome {
-  (if edit @guided is some(guided) {
-    guided.solve(ranges)
-  } else {
-    @simplex.solve(ranges, @allowance)
-  }) catch _ {
-    @change_method()
-    @solve(ranges)
-  }
+  @run(
+    (edit simplex, allowance) => simplex.solve(ranges, allowance),
+    (edit guided) => guided.solve(ranges),
+  )
 }
 
 // Returns what `Solver.furthest` does.
 pub fn Piece.furthest(edit self, ranges: [Interval], quantity: Size, sign: Int) -> Fraction? {
-  (if edit @guided is some(guided) {
-    guided.furthest(ranges, quantity, sign)
-  } else {
-    @simplex.furthest(ranges, quantity, sign, @allowance)
-  }) catch _ {
-    @change_method()
-    @furthest(ranges, quantity, sign)
-  }
+  @run(
+    (edit simplex, allowance) => simplex.furthest(ranges, quantity, sign, allowance),
+    (edit guided) => guided.furthest(ranges, quantity, sign),
+  )
 }
 
-fn Piece.change_method(edit self) {
-  if @guided.take() is none {
-    @guided = Guided.new(@part.study, seed: @allowance)
-  } else {
-    @allowance *= 2
+fn Piece.run<T>(
+  edit self,
+  by_tableau: fn(edit Simplex, Int) -> T fails TooSlow,
+  by_floats: fn(edit Guided) -> T fails Lost,
+) -> T {
+  loop {
+    return by_tableau(edit @simplex, @allowance) catch _ {
+      var guided = @guided.take() else Guided.new(@part.study, seed: @allowance)
+      answer = by_floats(edit guided) catch _ {
+        @allowance *= 2
+        continue
+      }
+
+      @guided = guided
+      answer
+    }
   }
 }

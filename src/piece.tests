@@ -4,14 +4,20 @@ import ./numeral { power_of_ten }
 import ./samples { between, equation }
 import ./study { Quantity, Study }
 
-// Returns a piece that has split `whole` into thirds, though its tableau could afford no pivot.
+// Returns a piece that has split `whole` into thirds, though its tableau could only afford one
+// pivot.
 fn after_thirds_of(whole: Integer) -> Piece {
   end = End { at: whole }
-  ranges: List<Interval> = [Interval {}, Interval { low: end, high: end }]
-  study = Study.new(ranges.map(limits => Quantity { limits }), [equation(1, [3, -1])])
-  var piece = Piece.new(parts.split(study)[0])
+  ranges: List<Interval> = [Interval {}, Interval {}, Interval { low: end, high: end }]
+
+  // The equations are repeated, to make a pivot cost something.
+  equations =
+    List.filled_by(20, at => equation(at + 1, if at < 10 { [3, 0, -1] } else { [0, 3, -1] }))
+  var piece = Piece.new(
+    parts.split(Study.new(List.filled(3, Quantity { limits: Interval {} }), equations))[0]
+  )
   piece.allowance = 1
-  expect piece.solve(ranges + [between(0, 0)]) is :fit(values)
+  expect piece.solve(ranges + List.filled(20, between(0, 0))) is :fit(values)
     and values[0] == Fraction { numerator: whole, denominator: Integer.from_int(3) }
   piece
 }

@@ -24,8 +24,9 @@ pub type Simplex {
   values: List<Nudged>,
   // Includes every basic variable that's out of its bounds.
   unchecked: SortedSet<Size> = SortedSet.new(),
-  // How much more this search's pivots may cost.
-  allowance: Int = 0,
+  // How much more this search's pivots may cost. If the last one overspends, later searches repay
+  // that.
+  credit: Int = 0,
 }
 
 // Starts from the values as they were printed, which are seldom far from ones that fit.
@@ -52,7 +53,7 @@ pub fn Simplex.new(study: Study) -> Simplex {
 }
 
 pub fn Simplex.solve(edit self, ranges: [Interval], allowance: Int) -> Outcome {
-  @allowance = allowance
+  @credit = min(@credit, 0) + allowance
   @set_ranges(ranges)
   if @search(favorite: none) is some(stuck) {
     :stuck(@obstacle(stuck))
@@ -69,7 +70,7 @@ pub fn Simplex.furthest(
   sign: Int,
   allowance: Int,
 ) -> Fraction? {
-  @allowance = allowance
+  @credit = min(@credit, 0) + allowance
   @set_ranges(ranges)
 
   // If the quantity takes up the slack, the others can stay where the last call pushed them.
@@ -178,8 +179,10 @@ fn Simplex.best_helper(self, row: Row, sign: Int, is_stalled: Bool, favorite: Si
 
 fn Simplex.advance(edit self, entering: Size, stop: Stop) {
   if @tableau.row_of[stop.variable] is some(blocking) {
-    @allowance -= @tableau.pivot_cost(blocking, entering)
-    if @allowance < 0 { fail TooSlow {} }
+    if @credit < 0 { fail TooSlow {} }
+
+    // Even in floating point, a pivot would visit each variable.
+    @credit -= max(@tableau.pivot_cost(blocking, entering) - @values.size, 0)
     @pivot(blocking, entering, stop.bound)
   } else {
     @move(entering, stop.bound)

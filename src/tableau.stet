@@ -48,10 +48,10 @@ pub fn Tableau.pivot(edit self, at: Size, entering: Size) {
   }
 }
 
-// Returns roughly how many words of numbers that pivot would write.
+// Returns roughly how many bits that pivot would write to the other rows.
 pub fn Tableau.pivot_cost(self, at: Size, entering: Size) -> Int {
   row = @rows[at]
-  @columns[entering].size * row.weights.size * row.weight(entering).magnitude.limbs.size
+  (@columns[entering].size - 1) * row.weights.size * row.weight(entering).magnitude.bit_length()
 }
 
 // Takes a row's basic variable to be zero, solves the row for `unknown`, and substitutes that into
