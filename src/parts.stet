@@ -83,14 +83,14 @@ fn seeds(whole: Study) -> List<(Int, Members)> {
   found
 }
 
-spec fn lists_users(users: [List<Size>], whole: Study, count: Int) -> Bool {
+pub spec fn lists_users(users: [List<Size>], whole: Study, count: Int) -> Bool {
   users.size == whole.quantities.size and every row, equation in whole.equations {
     row >= count or every term in equation.terms { users[term.quantity].has(row) }
   }
 }
 
 // For each quantity, the equations that have it as a term.
-fn users_of_quantities(whole: Study) -> List<List<Size>> {
+pub fn users_of_quantities(whole: Study) -> List<List<Size>> {
   claim lists_users(result, whole, whole.equations.size)
 
   var users = List.filled(whole.quantities.size, List<Size>())

@@ -320,8 +320,14 @@ pub fn Study.accepts(self, lines: Set<Int>, values: Values) -> Bool {
   true
 }
 
-fn Equation.holds(self, values: Values) -> Bool {
+pub fn Equation.holds(self, values: Values) -> Bool {
   claim result == (@total(values.point()) == 0)
+
+  @total_for(values).numerator.is_zero()
+}
+
+pub fn Equation.total_for(self, values: Values) -> Fraction {
+  claim result.value().is_quotient(@total(values.point()), values.point().denominator)
 
   spec point = values.point()
   var total = Fraction.whole(Integer.from_int(0))
@@ -347,7 +353,7 @@ fn Equation.holds(self, values: Values) -> Bool {
     )
   }
 
-  total.numerator.is_zero()
+  total
 }
 
 pub proof fn equals_are_allowed_alike(quantity: Quantity, lines: Set<Int>, a: Ratio, b: Ratio) {

@@ -1,5 +1,7 @@
 // Reaches a verdict on a study. The solver proposes each answer, and it only counts once its
 // evidence has passed a proved check.
+import ./needed { Conflict }
+import ./parts
 import ./solver { Solver }
 import ./study { Point, Study, Values }
 
@@ -87,23 +89,24 @@ pub fn minimize(edit solver: Solver, study: Study, conflict: Set<Int>) -> Set<In
   claim every dropped in result { agrees_without(study, result, dropped) }
 
   candidates = conflict.keys()
-  var kept = copy conflict
+  users = parts.users_of_quantities(study)
+  var kept = copy conflict, needed = Set<Int>()
   for at, line in candidates {
     invariant conflict.has_all(kept) and not study.agrees(kept)
-    invariant every tried in candidates[..at] {
-      if kept.has(tried) { agrees_without(study, kept, tried) }
-    }
+    invariant every dropped in needed { agrees_without(study, kept, dropped) }
+    invariant every tried in candidates[..at] { needed.has(tried) or not kept.has(tried) }
 
+    if needed.has(line) { continue }
     var others = copy kept
     _ = others.swap_remove(line)
-    if decide(edit solver, study, others) is :conflict(_) {
-      kept = others
-    } else {
-      prove every rest: Set<Int> {
-        if kept.has_all(rest) and not rest.has(line) { study.agrees(rest) }
-      } by {
-        fewer_lines_agree(study, others, rest)
-      }
+    match take decide(edit solver, study, others) {
+      :conflict(_) => kept = others
+      :consistent(values) => Conflict { study, users, lines: kept }.add_needed(
+        edit needed,
+        line,
+        proof_only(others),
+        values,
+      )
     }
   }
 
@@ -130,9 +133,4 @@ pub fn decide(edit solver: Solver, study: Study, lines: Set<Int>) -> Verdict {
       :conflict(used)
     }
   }
-}
-
-proof fn fewer_lines_agree(study: Study, lines: Set<Int>, fewer: Set<Int>) {
-  require lines.has_all(fewer)
-  claim if study.agrees(lines) { study.agrees(fewer) }
 }

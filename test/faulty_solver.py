@@ -70,11 +70,12 @@ pub fn Solver.furthest(edit self, study: Study, lines: Set<Int>, at: Size, sign:
 
 SHARES = "rounding half-up\npercent a = 60%\npercent b = {}%\na + b = 100%\n"
 TRUE, FALSE = SHARES.format(41), SHARES.format(60)
+DOUBLED = FALSE.replace("a + b = 100%", "a + a + b + b = 200%")
 BAD_VALUES, BAD_REFUTATION = "the solver's values don't fit", "the solver's refutation doesn't hold"
 
 # Each solver counts its own calls. One solver is asked once whether the figures fit unrounded.
-# The other's first call is about the whole study, and its next three each try the conflict
-# without one line.
+# The other's first call is about the whole study, and its next ones each try the conflict
+# without one line. One such call settles FALSE, but DOUBLED's repeated terms make it take three.
 CASES = [
     (TRUE, "is one out", 1, BAD_VALUES),
     (TRUE, "accuses", 1, BAD_REFUTATION),
@@ -82,8 +83,8 @@ CASES = [
     (FALSE, "acquits", 1, BAD_VALUES),
     (FALSE, "leaves out a line", 1, BAD_REFUTATION),
     (FALSE, "acquits", 2, BAD_VALUES),
-    (FALSE, "accuses", 3, BAD_REFUTATION),
-    (FALSE, "uses a dropped line", 4, BAD_REFUTATION),
+    (DOUBLED, "accuses", 3, BAD_REFUTATION),
+    (DOUBLED, "uses a dropped line", 4, BAD_REFUTATION),
 ]
 
 DEBT = "rounding half-up\nnumber a = -3\ntotal b = ?\na = b\n"

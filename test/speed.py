@@ -81,8 +81,7 @@ for seed in range(10, 10 + int(os.environ.get("TABLES", 8))):
     {0: check_values, 1: check_some_drops}[result.returncode](study, result.stdout)
 
 # Only the counts show the smallest of these slips, and the largest needs few of the counties.
-if "TABLES" in os.environ:
-    for seed, slip in enumerate(["0.1", "-1", "36"], 2):
-        heading, rule = [(HALF_UP, "half-up"), ([], "half-even")][seed % 2]
-        lines = heading + misprinted(counties(3143, seed, rule), all=slip)
-        check_conflict(f"a national rate that's out by {slip}", lines, 30)
+for seed, slip in enumerate(["0.1", "-1", "36"], 2):
+    heading, rule = [(HALF_UP, "half-up"), ([], "half-even")][seed % 2]
+    lines = heading + misprinted(counties(3143, seed, rule), all=slip)
+    check_conflict(f"a national rate that's out by {slip}", lines, 30)
