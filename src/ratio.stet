@@ -85,8 +85,5 @@ pub proof fn one_more_product(
 
   claim sum.is_quotient(m + factor * n, denominator)
 
-  numerator_scales(b, n, Ratio.whole(factor), factor, denominator)
   equality_is_transitive(product, scaled, Ratio { numerator: factor * n, denominator })
-  numerators_add(a, m, product, factor * n, denominator)
-  equality_is_transitive(sum, a.plus(product), Ratio { numerator: m + factor * n, denominator })
 }

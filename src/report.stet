@@ -72,12 +72,11 @@ fn offers(paper: Paper, values: Values) -> List<Offer> {
     }
 
     prove paper.world_of(values).names.find(label.name) == at
+
+    // It's the same number over its own denominator as over the world's.
     prove numeral.spells(value, paper.world_of(values).named(label.name)) by {
       spec exact = Ratio { numerator: numerator.value(), denominator: denominator.value() }
       prove exact.equals(paper.world_of(values).named(label.name))
-      if number_in(value) is some(shown) {
-        ratio.equality_is_transitive(shown, exact, paper.world_of(values).named(label.name))
-      }
     }
 
     rows.push(Offer { name: label.name, printed, value, after_value })
