@@ -5,7 +5,8 @@ import os
 import random
 from decimal import Decimal
 
-from reference import RULES, Study, check_dropping, check_values, read_conflict, read_findings, run
+from reference import RULES, TIE_WARNING, Study
+from reference import check_dropping, check_values, read_conflict, read_findings, run
 from tables import counties, misprinted, question, totals
 
 HALF_UP = ["rounding half-up"]
@@ -42,14 +43,20 @@ def check_some_drops(study, report):
 
 
 def check_all(name, lines, limit, **slip):
-    """Misprints one figure, whose true value then has to be among the corrections."""
+    """Misprints one total, and tries each end of its correction and the value just past it."""
     study, [figure] = Study("\n".join(misprinted(lines, **slip))), slip
     result = timed(name, study, limit, "--all")
     assert result.returncode == 1, result.stderr
     [finding] = read_findings(study, result.stdout, run(study.source).stdout)
     line = study.declared_on[figure]
     low, high = finding.offers[line]
-    assert low <= Study("\n".join(lines)).statements[line].value <= high
+    true = Study("\n".join(lines)).statements[line].value
+    assert low <= true <= high
+    for value, exit_code in [(low - 1, 1), (low, 0), (high, 0), (high + 1, 1)]:
+        reprinted = Study("\n".join(misprinted(lines, **{figure: value - true})))
+        result = run(reprinted.source)
+        assert result.returncode == exit_code, value
+        [check_values, check_some_drops][exit_code](reprinted, result.stdout)
 
 
 FOUR_WAY, LONG, CUBE = (2, 4, 5, 6), (2, 18, 20), (10, 10, 10)
@@ -61,6 +68,12 @@ check_conflict("a misprinted cell", HALF_UP + misprinted(totals(FOUR_WAY, 1), c_
 check_all("a misprinted cell", HALF_UP + totals(FOUR_WAY, 1), 30, c_1_2_3_4=50)
 for seed in range(1, 10):
     check_consistent(f"a question, seed {seed}", HALF_UP + question(30, seed), 10)
+
+# This table has ties that went to even, and half-up can't explain them.
+ties = totals(FOUR_WAY, 3, "half-even", unit=500)
+check_conflict("ties to even, held to half-up", HALF_UP + ties, 10)
+assert timed("ties to even", Study("\n".join(ties)), 10).stdout.endswith(TIE_WARNING)
+
 check_conflict("a wrong national rate", HALF_UP + misprinted(counties(3143, 1), all=1), 30)
 check_consistent("a right national rate", counties(3143, 5), 30)
 
