@@ -7,7 +7,9 @@ None. The owner has settled these:
 - A printed 0% isn't below zero, for a share or a rate.
 - "Up" is away from zero.
 - A plain run reports one conflict. It's minimal, but it needn't be the smallest.
-- There's no limit on size or time.
+- Where several sets of values fit, or there are several minimal conflicts, another version of the program may report another.
+- There's no limit on size, and the program never gives up on a study because of time. A long chain of equal figures may be slow.
+- Sizes are never corrected, two corrections needn't fit together, and round thousands need a `step`.
 - Limits apply to the unrounded value behind a correction. So under `rounding ceiling`, a `percent` with `step 30%` may be offered 120%.
 
 ## Rules that must always hold
@@ -18,7 +20,7 @@ None. The owner has settled these:
 5. Every well-formed study gets a verdict, and a file that isn't understood gets none.
 6. Every correction works, and none is missed: with the other conflicts dropped, a value that's offered for a figure makes the study agree, and no other value for any figure of that conflict does.
 7. Every conflict that `--all` lists is real and minimal, no two share a statement, and without them the rest agree.
-8. Nothing is assumed about a file that has a `rounding` line anywhere: it gets exactly the answer that it got when that line was required.
+8. Nothing is assumed about a file that has a `rounding` line anywhere: it gets the verdict that it got when that line was required.
 9. A conflict never shows an assumed rule as though it had been stated.
 10. A conflict never quotes a relationship that has a written percentage other than 100%, or a plain number with a decimal point, without saying that it was taken as exact.
 11. The warning about ties appears exactly when a consistent file with no `rounding` line would conflict under `rounding half-up`.
@@ -40,3 +42,5 @@ None. The owner has settled these:
 - `--all` changes only the report of a conflict. The same file always gives the same report.
 - A correction is written with the figure's decimal places, or its step's if that was written with more. Zero has no minus sign.
 - With `--all`, a survey of 7,000 lines, with 40 questions that share only their sizes and a misprint in each, takes under 10 seconds.
+- These take under 10 seconds, with or without a `rounding` line: a 2x4x5x6 or 2x18x20 table of totals with its subtotals, even with a misprinted cell, and a survey question with 30 answers and 12 breakdowns.
+- These take under 30: a 10x10x10 table, `--all` on a 2x4x5x6 table with a misprinted cell, and a plain run on a wrong national rate over 3,143 counties that each have a count and a rate.
