@@ -1,5 +1,4 @@
-"""Makes ordinary tables from true counts, as lists of lines with no rounding line. They follow the
-recipes in REVIEWS.md, and a seed gives the same table as it does there."""
+"""Makes ordinary tables from true counts, as lists of lines with no rounding line."""
 import itertools
 import random
 import re
