@@ -24,6 +24,28 @@ test "a study can come from standard input" with scenarios {
   })
 }
 
+test "a study's lines may end with CR LF" with scenarios {
+  study = [
+    "rounding half-up",
+    "size n = 60",
+    "percent yes = 33%",
+    "percent no = ? step 5%",
+    "20 = yes of n",
+    "yes + no = 100%",
+  ]
+  printed = [
+    "Consistent: these statements can all be true.",
+    "",
+    "figure  printed  could be",
+    "yes     33%      100/3% (about 33.3333%)",
+    "no      ?        200/3% (about 66.6667%)",
+  ]
+  with_tool(() => {
+    expect run_command("-", input: study.join("\r\n") + "\r\n")
+      == CommandResult { stdout: file_of(printed) }
+  })
+}
+
 test "a report that's lost isn't taken for a verdict" with scenarios {
   with_tool(() => {
     write_file("study", "1 = 1")

@@ -147,3 +147,41 @@ test "--all reports every conflict, in order of their lowest lines" with scenari
     "2 separate conflicts. Without their statements, the rest agree.",
   ]))
 }
+
+test "0% gets the note on exact numbers, but 100 and 100.00% don't" with scenarios {
+  study = [
+    "percent a = 30%",
+    "a = 0%",
+    "total t = 40",
+    "t = 100",
+    "percent p = 60%",
+    "p = 100.00%",
+  ]
+  with_tool(() => expect_all(study, [
+    "Conflict: these 2 statements can't all be true. Drop any one, and the others can.",
+    "",
+    "line 1: percent a = 30%  (assumed to be rounded to the nearest 1%)",
+    "line 2: a = 0%  (numbers written here are taken as exact, not as rounded)",
+    "",
+    "Any one of these would explain it:",
+    "line 1: a would fit if printed as 0%",
+    "",
+    "Conflict: these 2 statements can't all be true. Drop any one, and the others can.",
+    "",
+    "line 3: total t = 40  (assumed to be rounded to the nearest 1)",
+    "line 4: t = 100",
+    "",
+    "Any one of these would explain it:",
+    "line 3: t would fit if printed as 100",
+    "",
+    "Conflict: these 2 statements can't all be true. Drop any one, and the others can.",
+    "",
+    "line 5: percent p = 60%  (assumed to be rounded to the nearest 1%)",
+    "line 6: p = 100.00%",
+    "",
+    "Any one of these would explain it:",
+    "line 5: p would fit if printed as 100%",
+    "",
+    "3 separate conflicts. Without their statements, the rest agree.",
+  ]))
+}

@@ -228,3 +228,44 @@ test "a correction has the places that were written, and zero has no sign" with 
       == "123456789012345678901234.6"
   })
 }
+
+test "a negative figure is corrected by its own rule" with scenarios {
+  study = [
+    "rounding up",
+    "change g = -3%",
+    "rounding ceiling",
+    "change h = -4%",
+    "g = h",
+  ]
+  with_tool(() => expect_all(study, [
+    "Conflict: these 3 statements can't all be true. Drop any one, and the others can.",
+    "",
+    "line 2: change g = -3%  (rounding up, so -3% <= g < -2%)",
+    "line 4: change h = -4%  (rounding ceiling, so -5% < h <= -4%)",
+    "line 5: g = h",
+    "",
+    "Any one of these would explain it:",
+    "line 2: g would fit if printed as -5% to -4%",
+    "line 4: h would fit if printed as -3% to -2%",
+    "",
+    "1 conflict. Without its statements, the rest agree.",
+  ]))
+}
+
+test "limits apply to the value behind a correction, and not to what's printed" with scenarios {
+  study = ["rounding ceiling", "size n = 20", "percent a = 30% step 30%", "19 = a of n"]
+  with_tool(() => expect_all(study, [
+    "Conflict: these 2 statements can't all be true. Drop any one, and the others can.",
+    "",
+    "line 3: percent a = 30% step 30%  (rounding ceiling, so 0% < a <= 30%)",
+    "line 4: 19 = a of n",
+    "",
+    "Taken as given:",
+    "line 2: size n = 20",
+    "",
+    "Any one of these would explain it:",
+    "line 3: a would fit if printed as 120%",
+    "",
+    "1 conflict. Without its statements, the rest agree.",
+  ]))
+}

@@ -44,3 +44,19 @@ test "a damaged study gets a report or a mistake" (position: u16, new_byte: Asci
   written = paper.read(input.utf8_lossy()) catch _ { return }
   expect report.describe(written, audit.examine(written)).starts_with("Con")
 }
+
+test "an average of empty subgroups is refused" with scenarios {
+  study = ["size nobody = 0", "percent a = 10%", "percent all = 10%", "all = average(a by nobody)"]
+  with_tool(() => {
+    expect run_command("", input: file_of(study))
+      == refusal("line 4: these subgroups are all empty, so they have no average")
+  })
+}
+
+test "percentages can't add up to a plain number" with scenarios {
+  study = ["percent a = 45%", "percent b = 55%", "a + b = 100"]
+  with_tool(() => {
+    expect run_command("", input: file_of(study))
+      == refusal("line 3: 100 is a plain number, where a percentage is needed")
+  })
+}

@@ -60,3 +60,27 @@ test "a figure with a step is dropped by changing its value to ?" with scenarios
     "a       ?        1234",
   ]))
 }
+
+test "an empty subgroup has no weight, and -0.0 is read as 0.0" with scenarios {
+  study = [
+    "size nobody = 0",
+    "size rest = 50",
+    "change x = 7.0%",
+    "change y = -0.0%",
+    "change all = 0.0%",
+    "all = average(x by nobody, y by rest)",
+  ]
+  with_tool(() => expect_report(study, 0, [
+    "Consistent: these statements can all be true.",
+    "",
+    "figure  printed  could be",
+    "x       7.0%     7%",
+    "y       0.0%     0%",
+    "all     0.0%     0%",
+  ]))
+}
+
+test "a study with no figures has no table of values" with scenarios {
+  study = ["size men = 120", "size women = 80", "men + women = 200"]
+  with_tool(() => expect_report(study, 0, ["Consistent: these statements can all be true."]))
+}
