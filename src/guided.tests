@@ -1,5 +1,5 @@
 import ./refutation { Refutation }
-import ./samples { SmallStudy, between, equation }
+import ./samples { SmallLine, SmallStudy, between, equation, toggled_lines }
 import ./simplex { Simplex }
 import ./study { Quantity, Values }
 
@@ -21,18 +21,13 @@ fn agree(edit guided: Guided, study: Study, lines: Set<Int>) -> Bool {
   outcome is :fit(_)
 }
 
-type Line = Int where 1 <= it <= 7
-
 test "each outcome passes its check, whatever was asked before" (
   small: SmallStudy,
-  toggles: List<Line>,
+  toggles: List<SmallLine>,
 ) {
   study = small.study()
-  var guided = Guided.new(study, 1), lines = study.lines()
-  for line in [Line(1), 1] + toggles {
-    if lines.has(line) { _ = lines.swap_remove(line) } else { lines.add(line) }
-    _ = agree(edit guided, study, lines)
-  }
+  var guided = Guided.new(study, 1)
+  for lines in toggled_lines(study, toggles) { _ = agree(edit guided, study, lines) }
 }
 
 // Returns the whole ticks on each side, which are the same if it's on one.

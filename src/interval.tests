@@ -1,4 +1,5 @@
-type Small = Int where -3 <= it <= 3
+import ./samples { Small }
+
 data SmallEnd { at: Small, is_open: Bool }
 
 fn small_interval(low: SmallEnd?, high: SmallEnd?) -> Interval {

@@ -1,6 +1,10 @@
 import ./samples { between, equation, figure, shares, values }
 import ./study { Quantity }
 
+fn without_zeros(dense: study.Equation) -> study.Equation {
+  study.Equation { ..dense, terms: dense.terms.filter(term => not term.weight.is_zero()) }
+}
+
 fn shown_by(whole: Study, dropped: Int, numerators: [Int]) -> List<Int> {
   lines = whole.lines()
   others = lines.difference(Set.of([dropped]))
@@ -36,8 +40,4 @@ test "a fault is passed along a chain of unprinted figures" {
     [equation(3, [1, -1]), equation(4, [0, 1, -1])].map(it => without_zeros(it)),
   )
   expect shown_by(chain, 1, [70, 70, 70]) == [1, 2, 3, 4]
-}
-
-fn without_zeros(dense: study.Equation) -> study.Equation {
-  study.Equation { ..dense, terms: dense.terms.filter(term => not term.weight.is_zero()) }
 }

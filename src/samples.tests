@@ -65,3 +65,17 @@ pub fn SmallStudy.study(self) -> Study {
 
   Study.new(quantities, equations)
 }
+
+pub type SmallLine = Int where 1 <= it <= 7
+
+// Returns the sets of lines to ask a solver about in turn. Each toggle drops a line or puts it
+// back. Line 1 is toggled twice first, so that the whole study is always one of them.
+pub fn toggled_lines(study: Study, toggles: [SmallLine]) -> List<Set<Int>> {
+  var lines = study.lines(), sets = List<Set<Int>>()
+  for line in [SmallLine(1), 1] + toggles {
+    if lines.has(line) { _ = lines.swap_remove(line) } else { lines.add(line) }
+    sets.push(lines)
+  }
+
+  sets
+}

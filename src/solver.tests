@@ -1,6 +1,6 @@
 import ./interval
 import ./numeral
-import ./samples { SmallStudy, equation, figure, shares, values }
+import ./samples { SmallLine, SmallStudy, equation, figure, shares, toggled_lines, values }
 import ./study { Quantity }
 
 fn propose_all(study: Study) -> Proposal {
@@ -22,16 +22,13 @@ test "the nudge shrinks until there's room for it" {
   expect propose_all(study) is :fit(found) and study.accepts(study.lines(), found)
 }
 
-type Line = Int where 1 <= it <= 7
-
 test "each proposal passes its check, whatever was asked before" (
   small: SmallStudy,
-  toggles: List<Line>,
+  toggles: List<SmallLine>,
 ) {
   study = small.study()
-  var solver = Solver.new(study), lines = study.lines()
-  for line in [Line(1), 1] + toggles {
-    if lines.has(line) { _ = lines.swap_remove(line) } else { lines.add(line) }
+  var solver = Solver.new(study)
+  for lines in toggled_lines(study, toggles) {
     match solver.propose(study, lines) {
       :fit(found) => expect study.accepts(lines, found)
       :conflict(used, refutation) => expect lines.has_all(used) and refutation.refutes(study, used)

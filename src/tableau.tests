@@ -1,8 +1,8 @@
-type Small = Int where -4 <= it <= 4
+type Coefficient = Int where -4 <= it <= 4
 type Index = Int where 0 <= it < 3
 
 // Defines variables 3 to 5 in terms of variables 0 to 2.
-fn tableau_of(weights: [[Small; 3]; 3]) -> Tableau {
+fn tableau_of(weights: [[Coefficient; 3]; 3]) -> Tableau {
   var tableau = Tableau.new(6)
   for at, row in weights {
     tableau.define(3 + at, List.filled_by(3, i => (Size(i), Integer.from_int(row[i]))))
@@ -21,8 +21,8 @@ test "a pivot solves for the other variable, in lowest terms" {
 }
 
 test "pivots keep a solution, and the indexes stay right" (
-  weights: [[Small; 3]; 3],
-  start: [Small; 3],
+  weights: [[Coefficient; 3]; 3],
+  start: [Coefficient; 3],
   pivots: List<(Index, u8)>,
 ) {
   var tableau = tableau_of(weights), solution = start.map(n => Int(n))
