@@ -7,8 +7,8 @@ import ./syntax { Line }
 import ./verdict { Verdict }
 
 // Whether these are the file's statements, no values make them all true, and without any one of
-// them the others can all be true.
-spec fn is_minimal_conflict(conflict: Set<Int>, lines: [Line]) -> Bool {
+// them the others can all be true. `verdict.is_minimal_conflict` says the same of a study.
+spec fn is_minimal_in_file(lines: [Line], conflict: Set<Int>) -> Bool {
   (every line in conflict { meaning.has_statement_on(line, lines) })
     and not can_be_true(lines, conflict)
     and every dropped in conflict {
@@ -67,7 +67,7 @@ pub fn find_all(paper: Paper, first: Set<Int>) -> List<Finding> {
   claim any finding in result { finding.conflict == first }
 
   // Each conflict is real and minimal, and no two share a statement.
-  claim every finding in result { is_minimal_conflict(finding.conflict, paper.lines) }
+  claim every finding in result { is_minimal_in_file(paper.lines, finding.conflict) }
   claim findings.are_separate(result)
 
   // Without them, the rest agree.
@@ -104,7 +104,7 @@ pub fn find_all(paper: Paper, first: Set<Int>) -> List<Finding> {
   }
 
   found = findings.find_all(paper.study, first)
-  prove every finding in found { is_minimal_conflict(finding.conflict, paper.lines) } by {
+  prove every finding in found { is_minimal_in_file(paper.lines, finding.conflict) } by {
     conflict_is_the_files(paper, finding.conflict)
   }
 
@@ -113,5 +113,5 @@ pub fn find_all(paper: Paper, first: Set<Int>) -> List<Finding> {
 
 proof fn conflict_is_the_files(paper: Paper, conflict: Set<Int>) {
   require verdict.is_minimal_conflict(paper.study, conflict)
-  claim is_minimal_conflict(conflict, paper.lines)
+  claim is_minimal_in_file(paper.lines, conflict)
 }

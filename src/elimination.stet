@@ -10,7 +10,7 @@ pub fn solve(equations: [List<(Size, Integer)>]) -> List<Fraction>? {
   var tableau = Tableau.new(2 * count + 1)
   for at, terms in equations { tableau.define(count + 1 + at, terms) }
 
-  var rows = Sizes {}, unknowns = Sizes {}, solved = List<Row>()
+  var rows = TermCounts {}, unknowns = TermCounts {}, solved = List<Row>()
   var changed_rows = List.filled_by(count, at => Size(at)), changed_unknowns = copy changed_rows
   for _ in 0..count {
     shortest = try rows.smallest(changed_rows, at => tableau.rows[at].weights.size)
@@ -43,16 +43,16 @@ fn unknowns_in(tableau: Tableau, row: Size) -> List<Size> {
   tableau.rows[row].weights.keys().filter(variable => variable < tableau.rows.size)
 }
 
-// Each entry is a size and a position. Those that are out of date are only dropped when they come
-// up.
-type Sizes { entries: Heap<(Int, Size)> = Heap() }
+// How many terms each row has, or how many rows have each unknown. An entry is a count and a
+// position. Those that are out of date are only dropped when they come up.
+type TermCounts { entries: Heap<(Int, Size)> = Heap() }
 
-// Returns the position whose size is the smallest above zero.
-fn Sizes.smallest(edit self, changed: [Size], size_of: fn(Size) -> Int) -> Size? {
-  for at in changed { @entries.push((size_of(at), at), (a, b) => a < b) }
+// Returns the position whose count is the smallest above zero.
+fn TermCounts.smallest(edit self, changed: [Size], count_of: fn(Size) -> Int) -> Size? {
+  for at in changed { @entries.push((count_of(at), at), (a, b) => a < b) }
   loop {
-    (size, at) = try @entries.peek()
-    if size > 0 and size == size_of(at) { return at }
+    (count, at) = try @entries.peek()
+    if count > 0 and count == count_of(at) { return at }
     _ = @entries.pop((a, b) => a < b)
   }
 }

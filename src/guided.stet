@@ -6,7 +6,7 @@ import ./estimate { Entry, Estimate, Lost, Variable }
 import ./fraction { Fraction }
 import ./interval { End, Interval }
 import ./nudged { Bounds, Nudged }
-import ./search { Obstacle, Outcome }
+import ./outcome as search { Obstacle, Outcome }
 import ./study { Study }
 
 // Says that the variables, each times its weight, add up to zero. No weight is zero.
@@ -188,9 +188,7 @@ fn least_total(weights: Weights, sign: Int, ranges: [Interval]) -> End? {
 fn Guided.choose_basis(edit self, bounds: [Bounds]) -> Size? {
   var variables = List<Variable>()
   for at, own in bounds {
-    if own.correction(@resting[at], Integer.from_int(1)) is some(correction) {
-      @resting[at] = correction.target
-    }
+    if own.move_back(@resting[at], Integer.from_int(1)) is some(back) { @resting[at] = back.target }
 
     variables.push(Variable {
       low: own.low.map(end => @distance(at, end)) else -F64.infinity(),

@@ -59,16 +59,16 @@ fn inside(end: End, inward: Int) -> Nudged {
 }
 
 // The way back into a range: `sign` is 1 for up and -1 for down.
-pub data Correction { sign: Int, target: Nudged }
+pub data MoveBack { sign: Int, target: Nudged }
 
 // Returns none if `numerator / denominator` is within the bounds already.
-pub fn Bounds.correction(self, numerator: Nudged, denominator: Integer) -> Correction? {
+pub fn Bounds.move_back(self, numerator: Nudged, denominator: Integer) -> MoveBack? {
   if @low is some(low) and numerator.is_below(low.mul(denominator)) {
-    return Correction { sign: 1, target: low }
+    return MoveBack { sign: 1, target: low }
   }
 
   if @high is some(high) and high.mul(denominator).is_below(numerator) {
-    return Correction { sign: -1, target: high }
+    return MoveBack { sign: -1, target: high }
   }
 
   none
@@ -79,14 +79,13 @@ pub fn Bounds.end_toward(self, sign: Int) -> read Nudged? {
   if sign > 0 { @high } else { @low }
 }
 
-test "an open end is corrected to one nudge inside it" {
+test "a value on an open end moves back to one nudge inside it" {
   five = Integer.from_int(5)
   one = Integer.from_int(1)
   bounds = Bounds.of(Interval { low: End { at: one }, high: End { at: five, is_open: true } })
-  expect bounds.correction(Nudged.of(five), one)
-    == Correction { sign: -1, target: Nudged.of(five, -1) }
-  expect bounds.correction(Nudged.of(five, -1), one) is none
-  expect bounds.correction(Nudged.of(five), five) is none
-  expect bounds.correction(Nudged.of(five, -1), five)
-    == Correction { sign: 1, target: Nudged.of(one) }
+  expect bounds.move_back(Nudged.of(five), one)
+    == MoveBack { sign: -1, target: Nudged.of(five, -1) }
+  expect bounds.move_back(Nudged.of(five, -1), one) is none
+  expect bounds.move_back(Nudged.of(five), five) is none
+  expect bounds.move_back(Nudged.of(five, -1), five) == MoveBack { sign: 1, target: Nudged.of(one) }
 }

@@ -151,10 +151,10 @@ fn Part.cut(whole: Study, users: [List<Size>], members: Members) -> Part {
     study.count_statements(line, quantities, equations)
   }
 
-  piece = Study.new(quantities, equations)
+  own = Study.new(quantities, equations)
   Part {
-    lines: piece.lines(),
-    study: piece,
+    lines: own.lines(),
+    study: own,
     places: members.quantities.keys(),
     rows: members.equations.keys(),
   }

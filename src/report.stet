@@ -40,22 +40,22 @@ pub fn describe_all(paper: Paper, findings: [Finding]) -> Text {
 }
 
 // A row of the table of values. `after_value` has the unit, and a decimal that's near a fraction.
-data Offer { name: Text, printed: Text, value: Text, after_value: Text }
+data ValueRow { name: Text, printed: Text, value: Text, after_value: Text }
 
-fn offers(paper: Paper, values: Values) -> List<Offer> {
+fn value_rows(paper: Paper, values: Values) -> List<ValueRow> {
   // Each figure has a row, in which a reader would see exactly the value that was checked.
   claim every label in paper.labels {
     if label.role is :figure(_) {
-      any offer in result { offer.name == label.name }
+      any row in result { row.name == label.name }
     }
   }
 
-  claim every offer in result {
-    numeral.spells(offer.value, paper.world_of(values).named(offer.name))
+  claim every row in result {
+    numeral.spells(row.value, paper.world_of(values).named(row.name))
   }
 
   lines = paper.study.lines()
-  var rows = List<Offer>()
+  var rows = List<ValueRow>()
   for at, label in paper.labels {
     :figure(declaration) = label.role else continue
     suffix = declaration.kind.unit.suffix
@@ -79,7 +79,7 @@ fn offers(paper: Paper, values: Values) -> List<Offer> {
       prove exact.equals(paper.world_of(values).named(label.name))
     }
 
-    rows.push(Offer { name: label.name, printed, value, after_value })
+    rows.push(ValueRow { name: label.name, printed, value, after_value })
   }
 
   rows
@@ -102,13 +102,13 @@ fn decimal_within(
 }
 
 fn describe_values(paper: Paper, values: Values) -> Text {
-  var rows: List<List<Text>> = [["figure", "printed", "could be"]]
-  for offer in take offers(paper, values) {
-    rows.push([offer.name, offer.printed, offer.value + offer.after_value])
+  var cells: List<List<Text>> = [["figure", "printed", "could be"]]
+  for row in take value_rows(paper, values) {
+    cells.push([row.name, row.printed, row.value + row.after_value])
   }
 
   heading = "Consistent: these statements can all be true.\n"
-  if rows.size == 1 { heading } else { "{heading}\n{unicode.format_table(rows, [])}" }
+  if cells.size == 1 { heading } else { "{heading}\n{unicode.format_table(cells, [])}" }
 }
 
 fn tie_warning(study: Study, values: Values) -> Text {

@@ -8,7 +8,7 @@ import sorted { SortedSet }
 import ./fraction { Fraction }
 import ./interval { Interval }
 import ./nudged { Bounds, Nudged }
-import ./search { Obstacle, Outcome }
+import ./outcome { Obstacle, Outcome }
 import ./study { Study }
 import ./tableau { Row, Tableau }
 
@@ -113,8 +113,8 @@ fn Simplex.set_ranges(edit self, ranges: [Interval]) {
 fn Simplex.set_bounds(edit self, variable: Size, take bounds: Bounds) {
   if @tableau.row_of[variable] is not none {
     _ = @unchecked.add(variable)
-  } else if bounds.correction(@values[variable], Integer.from_int(1)) is some(correction) {
-    @move(variable, correction.target)
+  } else if bounds.move_back(@values[variable], Integer.from_int(1)) is some(back) {
+    @move(variable, back.target)
   }
 
   @bounds[variable] = bounds
@@ -150,13 +150,13 @@ fn Simplex.repair(edit self, variable: Size, favorite: Size?) -> Stuck? {
   var is_stalled = false
   while @tableau.row_of[variable] is some(at) {
     row = @tableau.rows[at]
-    correction = @bounds[variable].correction(@values[variable], row.scale) else break
-    choice = @best_helper(row, correction.sign, is_stalled, favorite)
-    entering = choice else return Stuck { row: at, sign: correction.sign }
+    back = @bounds[variable].move_back(@values[variable], row.scale) else break
+    choice = @best_helper(row, back.sign, is_stalled, favorite)
+    entering = choice else return Stuck { row: at, sign: back.sign }
 
     weight = row.weight(entering)
-    goal = @stop_at(variable, correction.target, weight.mul_int(correction.sign * weight.sign()))
-    first = @first_stop(entering, correction.sign * weight.sign(), goal)
+    goal = @stop_at(variable, back.target, weight.mul_int(back.sign * weight.sign()))
+    first = @first_stop(entering, back.sign * weight.sign(), goal)
     stop = first else panic("the goal is a stop")
     is_stalled = stop.gap == Nudged.zero()
     @advance(entering, stop)

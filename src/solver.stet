@@ -4,20 +4,20 @@ import big { Integer }
 import ./fraction { Fraction }
 import ./interval { End, Interval }
 import ./parts { Part }
-import ./piece { Piece }
+import ./searcher { Searcher }
 import ./refutation { Refutation }
-import ./search { Obstacle }
+import ./outcome { Obstacle }
 import ./study { Study, Values }
 
 // A conflict has the lines that its refutation uses.
 pub type Proposal = fit(Values) | conflict(lines: Set<Int>, Refutation)
 
 // Each search starts where the last one ended, so a search of nearly the same lines is quick.
-pub type Solver { pieces: List<Piece> }
+pub type Solver { searchers: List<Searcher> }
 
 pub fn Solver.new(study: Study) -> Solver {
   in_order = parts.split(study).sorted_by(part => part.rows[..])
-  Solver { pieces: in_order.map(part => Piece.new(part)) }
+  Solver { searchers: in_order.map(part => Searcher.new(part)) }
 }
 
 // Decides whether the statements on these lines agree. The study has to have the equations of the
@@ -29,10 +29,10 @@ pub fn Solver.propose(edit self, study: Study, lines: Set<Int>) -> Proposal {
   }
 
   var found = List<Fraction?>.filled(ranges.size, none)
-  for edit piece in @pieces {
-    match take piece.solve(ranges_in(piece.part, ranges, lines)) {
-      :fit(values) => for at, value in take values { found[piece.part.places[at]] = value }
-      :stuck(obstacle) => return conflict(study, lines, piece.part, obstacle)
+  for edit searcher in @searchers {
+    match take searcher.solve(ranges_in(searcher.part, ranges, lines)) {
+      :fit(values) => for at, value in take values { found[searcher.part.places[at]] = value }
+      :stuck(obstacle) => return conflict(study, lines, searcher.part, obstacle)
     }
   }
 
@@ -52,9 +52,9 @@ pub fn Solver.furthest(
   sign: Int,
 ) -> Fraction? {
   ranges = study.quantities.map(it => it.range(lines))
-  for edit piece in @pieces {
-    at = piece.part.places.find(quantity) else continue
-    return piece.furthest(ranges_in(piece.part, ranges, lines), at, sign)
+  for edit searcher in @searchers {
+    at = searcher.part.places.find(quantity) else continue
+    return searcher.furthest(ranges_in(searcher.part, ranges, lines), at, sign)
   }
 
   panic("the quantity is in none of the parts")

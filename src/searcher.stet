@@ -1,4 +1,4 @@
-// Chooses how to search one part of a study. The exact tableau is the quickest while it stays
+// Searches one part of a study, and chooses how. The exact tableau is the quickest while it stays
 // sparse, or has little to do. So it always goes first, and floats only guide the search once it
 // has used up its allowance.
 //
@@ -9,10 +9,10 @@ import ./fraction { Fraction }
 import ./guided { Guided }
 import ./interval { Interval }
 import ./parts { Part }
-import ./search { Outcome }
+import ./outcome { Outcome }
 import ./simplex { Simplex, TooSlow }
 
-pub type Piece {
+pub type Searcher {
   pub readonly part: Part,
   simplex: Simplex,
   // What the tableau's pivots may cost in one search.
@@ -20,15 +20,15 @@ pub type Piece {
   guided: Guided? = none,
 }
 
-pub fn Piece.new(take part: Part) -> Piece {
+pub fn Searcher.new(take part: Part) -> Searcher {
   // This is about what a guided search would cost. It keeps a float for each pair of equations.
   equations = part.study.equations
   allowance =
     10_000 + 10 * equations.sum(it => it.terms.size) + equations.size * equations.size / 10
-  Piece { simplex: Simplex.new(part.study), allowance, part }
+  Searcher { simplex: Simplex.new(part.study), allowance, part }
 }
 
-pub fn Piece.solve(edit self, ranges: [Interval]) -> Outcome {
+pub fn Searcher.solve(edit self, ranges: [Interval]) -> Outcome {
   @run(
     (edit simplex, allowance) => simplex.solve(ranges, allowance),
     (edit guided) => guided.solve(ranges),
@@ -36,14 +36,14 @@ pub fn Piece.solve(edit self, ranges: [Interval]) -> Outcome {
 }
 
 // Returns what `Solver.furthest` does.
-pub fn Piece.furthest(edit self, ranges: [Interval], quantity: Size, sign: Int) -> Fraction? {
+pub fn Searcher.furthest(edit self, ranges: [Interval], quantity: Size, sign: Int) -> Fraction? {
   @run(
     (edit simplex, allowance) => simplex.furthest(ranges, quantity, sign, allowance),
     (edit guided) => guided.furthest(ranges, quantity, sign),
   )
 }
 
-fn Piece.run<T>(
+fn Searcher.run<T>(
   edit self,
   by_tableau: fn(edit Simplex, Int) -> T fails TooSlow,
   by_floats: fn(edit Guided) -> T fails Lost,
