@@ -8,11 +8,13 @@ import ./interval { End, Interval }
 import ./nudged { Bounds, Nudged }
 import ./outcome as search { Obstacle, Outcome }
 import ./study { Study }
+import ./variables { Numbering, starting_values }
 
 // Says that the variables, each times its weight, add up to zero. No weight is zero.
 type Weights = Map<Size, Integer>
 
 pub type Guided {
+  numbering: Numbering,
   // Each equation's total is one of its terms, and is counted in units of its largest weight.
   equations: List<Weights>,
   estimate: Estimate,
@@ -25,11 +27,10 @@ pub type Guided {
   fineness: Integer = Integer.from_int(1000),
 }
 
-// Starts from the values as they were printed.
 pub fn Guided.new(study: Study, seed: Int) -> Guided {
-  first_total = study.quantities.size
+  numbering = Numbering.of(study)
   var equations = List<Weights>()
-  var columns = List.filled(first_total + study.equations.size, List<Entry>())
+  var columns = List.filled(numbering.count(), List<Entry>())
   for at, equation in study.equations {
     var weights: Weights = Map()
     for term in equation.terms { add_weight(edit weights, term.quantity, term.weight) }
@@ -38,7 +39,7 @@ pub fn Guided.new(study: Study, seed: Int) -> Guided {
       if weight.magnitude.compare(largest.magnitude) > 0 { largest = weight.abs() }
     }
 
-    weights[first_total + at] = largest
+    weights[numbering.total_of(at)] = largest
     for variable, weight in weights {
       scaled = weight.divide_to_float(largest) else panic("no weight is above the largest")
       columns[variable].push(Entry { equation: at, weight: scaled })
@@ -47,18 +48,17 @@ pub fn Guided.new(study: Study, seed: Int) -> Guided {
     equations.push(weights)
   }
 
-  var resting = List.filled(columns.size, Nudged.zero())
-  for at, quantity in study.quantities {
-    if quantity.figure is some(figure) { resting[at] = Nudged.of(figure.printed.value()) }
-  }
+  var resting = List.filled(numbering.count(), Nudged.zero())
+  for (at, value) in take starting_values(study) { resting[at] = value }
 
-  var guided = Guided { estimate: Estimate.new(columns, equations.size, seed), equations, resting }
+  estimate = Estimate.new(columns, numbering.equation_count, seed)
+  var guided = Guided { numbering, equations, estimate, resting }
   guided.origin = guided.exact_values() catch _ { panic("each total has its own equation") }
   guided
 }
 
 pub fn Guided.solve(edit self, ranges: [Interval]) -> Outcome {
-  blocked = @search(ranges) else return :fit(copy @origin[..ranges.size - @equations.size])
+  blocked = @search(ranges) else return :fit(copy @origin[..@numbering.quantity_count])
   :stuck(Obstacle { multipliers: blocked.multipliers, variables: blocked.weights.keys() })
 }
 

@@ -1,5 +1,5 @@
-// What a search of one part comes to. It has a variable for each quantity, and after those, one for
-// each equation's total. It's given a range for each of them, none of which is empty.
+// What a search of one part comes to. It's given a range for each of the variables that
+// src/variables numbers, and none of those ranges is empty.
 import big { Integer }
 import ./fraction { Fraction }
 

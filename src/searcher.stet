@@ -8,8 +8,8 @@ import ./estimate { Lost }
 import ./fraction { Fraction }
 import ./guided { Guided }
 import ./interval { Interval }
-import ./parts { Part }
 import ./outcome { Outcome }
+import ./parts { Part }
 import ./simplex { Simplex, TooSlow }
 
 pub type Searcher {

@@ -11,11 +11,13 @@ import ./nudged { Bounds, Nudged }
 import ./outcome { Obstacle, Outcome }
 import ./study { Study }
 import ./tableau { Row, Tableau }
+import ./variables { Numbering, starting_values }
 
 // The search has used up its allowance. The next one carries on from where it stopped.
 pub data TooSlow {}
 
 pub type Simplex {
+  numbering: Numbering,
   tableau: Tableau,
   // The ranges that the bounds were made from. Few of them change from one search to the next.
   ranges: List<Interval>,
@@ -29,26 +31,24 @@ pub type Simplex {
   credit: Int = 0,
 }
 
-// Starts from the values as they were printed, which are seldom far from ones that fit.
 pub fn Simplex.new(study: Study) -> Simplex {
-  first_total = study.quantities.size
-  count = first_total + study.equations.size
+  numbering = Numbering.of(study)
+  count = numbering.count()
   var tableau = Tableau.new(count)
   for at, equation in study.equations {
-    tableau.define(first_total + at, equation.terms.map(term => (term.quantity, term.weight)))
+    terms = equation.terms.map(term => (term.quantity, term.weight))
+    tableau.define(numbering.total_of(at), terms)
   }
 
   var simplex = Simplex {
+    numbering,
     tableau,
     ranges: List.filled(count, Interval {}),
     bounds: List.filled(count, Bounds {}),
     values: List.filled(count, Nudged.zero()),
   }
 
-  for at, quantity in study.quantities {
-    if quantity.figure is some(figure) { simplex.move(at, Nudged.of(figure.printed.value())) }
-  }
-
+  for (at, value) in starting_values(study) { simplex.move(at, value) }
   simplex
 }
 
@@ -277,8 +277,8 @@ fn Simplex.pivot(edit self, at: Size, entering: Size, target: Nudged) {
 // A row is a sum of multiples of the equations, and its weights for their totals say which.
 fn Simplex.obstacle(self, stuck: Stuck) -> Obstacle {
   row = @tableau.rows[stuck.row]
-  multipliers = List.filled_by(@tableau.rows.size, at => {
-    total = @quantity_count() + at
+  multipliers = List.filled_by(@numbering.equation_count, at => {
+    total = @numbering.total_of(at)
     weight = if total == row.basic {
       row.scale.neg()
     } else {
@@ -291,8 +291,6 @@ fn Simplex.obstacle(self, stuck: Stuck) -> Obstacle {
   Obstacle { multipliers, variables: row.weights.keys() + [row.basic] }
 }
 
-fn Simplex.quantity_count(self) -> Size { @values.size - @tableau.rows.size }
-
 // Chooses a power of ten for the nudge that keeps every quantity in its range. A smaller one would
 // too, so making it smaller for one quantity can't spoil another.
 fn Simplex.exact_values(self) -> List<Fraction> {
@@ -304,7 +302,7 @@ fn Simplex.exact_values(self) -> List<Fraction> {
     }
   }
 
-  List.filled_by(@quantity_count(), at => @values[at].over(@scale_of(at), fineness))
+  List.filled_by(@numbering.quantity_count, at => @values[at].over(@scale_of(at), fineness))
 }
 
 fn Simplex.scale_of(self, variable: Size) -> Integer {

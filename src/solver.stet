@@ -2,12 +2,13 @@
 // proposes answers, with evidence that's checked elsewhere.
 import big { Integer }
 import ./fraction { Fraction }
-import ./interval { End, Interval }
-import ./parts { Part }
-import ./searcher { Searcher }
-import ./refutation { Refutation }
+import ./interval { Interval }
 import ./outcome { Obstacle }
+import ./parts { Part }
+import ./refutation { Refutation }
+import ./searcher { Searcher }
 import ./study { Study, Values }
+import ./variables { Numbering, with_totals }
 
 // A conflict has the lines that its refutation uses.
 pub type Proposal = fit(Values) | conflict(lines: Set<Int>, Refutation)
@@ -65,17 +66,9 @@ fn unconstrained(range: Interval) -> Fraction {
   Fraction.whole(range.low?.at else Integer.from_int(0))
 }
 
-// Returns a range for each of the part's variables. A dropped equation may have any total.
+// Returns a range for each of the part's variables, given one for each quantity of the whole study.
 fn ranges_in(part: Part, ranges: [Interval], lines: Set<Int>) -> List<Interval> {
-  zero = End { at: Integer.from_int(0) }
-  var own = part.places.map(at => ranges[at])
-  for equation in part.study.equations {
-    own.push(
-      if lines.has(equation.line) { Interval { low: zero, high: zero } } else { Interval {} }
-    )
-  }
-
-  own
+  with_totals(part.places.map(at => ranges[at]), part.study, lines)
 }
 
 fn conflict(study: Study, lines: Set<Int>, part: Part, obstacle: Obstacle) -> Proposal {
@@ -86,12 +79,12 @@ fn conflict(study: Study, lines: Set<Int>, part: Part, obstacle: Obstacle) -> Pr
 
 // Returns those of the lines that put bounds on these variables.
 fn lines_behind(study: Study, lines: Set<Int>, variables: [Size]) -> Set<Int> {
-  first_total = study.quantities.size
+  numbering = Numbering.of(study)
   Set.of(variables.filter_map(variable => {
-    if variable < first_total {
-      study.quantities[variable].figure?.line
+    if numbering.equation_of(variable) is some(equation) {
+      some(study.equations[equation].line)
     } else {
-      study.equations[variable - first_total].line
+      study.quantities[variable].figure?.line
     }
   })).intersection(lines)
 }
