@@ -171,7 +171,7 @@ fn Unknown.last_to_fit(self, edit solver: Solver, way: Way) -> Integer? {
     @goes_on(way)
   }
 
-  end = solver.furthest(@study, @others, @at, way.sign) else {
+  end = solver.furthest(@study, @others, @at, way) else {
     if not @is_endless(solver, way) { panic("the solver missed an end") }
     return none
   }

@@ -5,6 +5,7 @@
 // follows from the others'. Those *rest* on a bound, or wherever they started.
 import math
 import random
+import ./interval { Way }
 
 // The floats have gone too far wrong to be of use.
 pub data Lost {}
@@ -100,7 +101,7 @@ fn Estimate.repair(
   leaving = @basics[row]
   target = variables[leaving].nearest_allowed()
   gap = target - variables[leaving].value
-  slopes = @slopes(row, if gap > 0.0 { 1.0 } else { -1.0 })
+  slopes = @slopes(row, if gap > 0.0 { :up } else { :down })
   var used = cheapest_helpers(variables, prices, slopes, gap.abs() - tolerance)
   last = used.pop() else return false
 
@@ -126,8 +127,9 @@ fn Estimate.repair(
   true
 }
 
-// Returns how fast each resting variable moves the row's basic one in the direction of `sign`.
-fn Estimate.slopes(self, row: Size, sign: F64) -> List<F64> {
+// Returns how fast each resting variable moves the row's basic one this way.
+fn Estimate.slopes(self, row: Size, way: Way) -> List<F64> {
+  sign = F64(way.sign)
   multiples = @inverse[row]
   least = noise * @lengths[row].sqrt()
   List.filled_by(@columns.size, at => {

@@ -4,7 +4,7 @@ import big { Integer }
 import ./elimination
 import ./estimate { Entry, Estimate, Lost, Variable }
 import ./fraction { Fraction }
-import ./interval { End, Interval }
+import ./interval { End, Interval, Way }
 import ./nudged { Bounds, Nudged }
 import ./outcome as search { Obstacle, Outcome }
 import ./study { Study }
@@ -64,12 +64,12 @@ pub fn Guided.solve(edit self, ranges: [Interval]) -> Outcome {
 
 // Returns what `Solver.furthest` does. It asks for the quantity to go as far as it possibly could.
 // What blocks that gives a nearer end to ask for, until one is reached.
-pub fn Guided.furthest(edit self, ranges: [Interval], quantity: Size, sign: Int) -> Fraction? {
-  var end = try @outer_end(ranges, quantity, sign), asked = copy ranges
+pub fn Guided.furthest(edit self, ranges: [Interval], quantity: Size, way: Way) -> Fraction? {
+  var end = try @outer_end(ranges, quantity, way), asked = copy ranges
   loop {
-    from = End { at: end.at.sub_int(if end.is_open { sign } else { 0 }), is_open: end.is_open }
+    from = End { at: end.at.sub_int(if end.is_open { way.sign } else { 0 }), is_open: end.is_open }
     asked[quantity] = ranges[quantity].intersection(
-      if sign > 0 { Interval { low: from } } else { Interval { high: from } }
+      if way is :up { Interval { low: from } } else { Interval { high: from } }
     )
     blocked = @search(asked)
       else return Fraction { numerator: from.at.add(end.at), denominator: Integer.from_int(2) }
@@ -79,13 +79,13 @@ pub fn Guided.furthest(edit self, ranges: [Interval], quantity: Size, sign: Int)
 
 // Returns an end that the quantity can't pass, or none if there's a direction that takes it on
 // forever.
-fn Guided.outer_end(self, ranges: [Interval], quantity: Size, sign: Int) -> End? {
-  limit = if sign > 0 { ranges[quantity].high } else { ranges[quantity].low }
+fn Guided.outer_end(self, ranges: [Interval], quantity: Size, way: Way) -> End? {
+  limit = if way is :up { ranges[quantity].high } else { ranges[quantity].low }
   if limit is not none { return limit }
 
   // A direction is no place to start the next search from.
   var scout = copy self, directions = ranges.map(range => range.directions())
-  step = End { at: Integer.from_int(sign) }
+  step = End { at: Integer.from_int(way.sign) }
   directions[quantity] = Interval { low: step, high: step }
   (try scout.search(directions)).end_for(quantity, ranges)
 }

@@ -32,7 +32,7 @@ test "each outcome passes its check, whatever was asked before" (
 
 // Returns the whole ticks on each side, which are the same if it's on one.
 fn ticks_around(end: Fraction) -> List<Integer?> {
-  [Round.floor, :ceiling].map(way => end.numerator.div_rounded(end.denominator, way))
+  [Round.floor, :ceiling].map(round => end.numerator.div_rounded(end.denominator, round))
 }
 
 test "a quantity goes as far as the tableau lets it, to the tick" (small: SmallStudy) {
@@ -40,9 +40,9 @@ test "a quantity goes as far as the tableau lets it, to the tick" (small: SmallS
   lines = study.lines().difference(Set.of([1]))
   var guided = Guided.new(study, 1), simplex = Simplex.new(study)
   if not agree(edit guided, study, lines) { return }
-  for sign in [1, -1] {
-    expect guided.furthest(ranges_of(study, lines), 0, sign).map(end => ticks_around(end))
-      == simplex.furthest(ranges_of(study, lines), 0, sign, Int.max_value())
+  for way in [Way.up, :down] {
+    expect guided.furthest(ranges_of(study, lines), 0, way).map(end => ticks_around(end))
+      == simplex.furthest(ranges_of(study, lines), 0, way, Int.max_value())
         .map(end => ticks_around(end))
   }
 }

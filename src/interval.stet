@@ -16,6 +16,12 @@ pub fn Way.opposite(self) -> Way {
   if self is :up { :down } else { :up }
 }
 
+// Returns the way that a number has to go, for its product with this weight to go this way. The
+// weight mustn't be zero.
+pub fn Way.for_weight(self, weight: Integer) -> Way {
+  if weight.negative { @opposite() } else { self }
+}
+
 // Whether `a` is further this way than `b`.
 pub spec fn Way.passes(self, a: Int, b: Int) -> Bool {
   if self is :up { a > b } else { a < b }
@@ -85,7 +91,7 @@ pub fn Interval.intersection(self, other: Interval) -> Interval {
     if x.denominator > 0 { result.has(x) == (@has(x) and other.has(x)) }
   }
 
-  Interval { low: tighter(@low, other.low, 1), high: tighter(@high, other.high, -1) }
+  Interval { low: tighter(@low, other.low, :up), high: tighter(@high, other.high, :down) }
 }
 
 // Returns the interval with no end on this side.
@@ -102,10 +108,10 @@ pub fn Interval.directions(self) -> Interval {
   Interval { low: @low.map(_ => zero), high: @high.map(_ => zero) }
 }
 
-// Returns the end that leaves less room. `inward` is 1 for low ends, and -1 for high ones.
-fn tighter(first: End?, second: End?, inward: Int) -> End? {
+// Returns the end that leaves less room. `inward` is up for low ends, and down for high ones.
+fn tighter(first: End?, second: End?, inward: Way) -> End? {
   a = first else return second
   b = second else return first
   order = a.at.compare(b.at)
-  if order == inward or (order == 0 and a.is_open) { first } else { second }
+  if order == inward.sign or (order == 0 and a.is_open) { first } else { second }
 }

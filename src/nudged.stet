@@ -4,7 +4,7 @@
 import big { Integer }
 import ./divisors { divide_exactly }
 import ./fraction { Fraction }
-import ./interval { End, Interval }
+import ./interval { End, Interval, Way }
 
 pub data Nudged { whole: Integer, nudges: Integer }
 
@@ -49,34 +49,34 @@ pub data Bounds { low: Nudged? = none, high: Nudged? = none }
 
 pub fn Bounds.of(interval: Interval) -> Bounds {
   Bounds {
-    low: interval.low.map(end => inside(end, 1)),
-    high: interval.high.map(end => inside(end, -1)),
+    low: interval.low.map(end => inside(end, :up)),
+    high: interval.high.map(end => inside(end, :down)),
   }
 }
 
-fn inside(end: End, inward: Int) -> Nudged {
-  Nudged.of(end.at, if end.is_open { inward } else { 0 })
+fn inside(end: End, inward: Way) -> Nudged {
+  Nudged.of(end.at, if end.is_open { inward.sign } else { 0 })
 }
 
-// The way back into a range: `sign` is 1 for up and -1 for down.
-pub data MoveBack { sign: Int, target: Nudged }
+// What would bring a value back into its bounds.
+pub data MoveBack { way: Way, target: Nudged }
 
 // Returns none if `numerator / denominator` is within the bounds already.
 pub fn Bounds.move_back(self, numerator: Nudged, denominator: Integer) -> MoveBack? {
   if @low is some(low) and numerator.is_below(low.mul(denominator)) {
-    return MoveBack { sign: 1, target: low }
+    return MoveBack { way: :up, target: low }
   }
 
   if @high is some(high) and high.mul(denominator).is_below(numerator) {
-    return MoveBack { sign: -1, target: high }
+    return MoveBack { way: :down, target: high }
   }
 
   none
 }
 
-// Returns the bound that stops a move up, if `sign` is positive, or else a move down.
-pub fn Bounds.end_toward(self, sign: Int) -> read Nudged? {
-  if sign > 0 { @high } else { @low }
+// Returns the bound that stops a move this way.
+pub fn Bounds.end_toward(self, way: Way) -> read Nudged? {
+  if way is :up { @high } else { @low }
 }
 
 test "a value on an open end moves back to one nudge inside it" {
@@ -84,8 +84,9 @@ test "a value on an open end moves back to one nudge inside it" {
   one = Integer.from_int(1)
   bounds = Bounds.of(Interval { low: End { at: one }, high: End { at: five, is_open: true } })
   expect bounds.move_back(Nudged.of(five), one)
-    == MoveBack { sign: -1, target: Nudged.of(five, -1) }
+    == MoveBack { way: :down, target: Nudged.of(five, -1) }
   expect bounds.move_back(Nudged.of(five, -1), one) is none
   expect bounds.move_back(Nudged.of(five), five) is none
-  expect bounds.move_back(Nudged.of(five, -1), five) == MoveBack { sign: 1, target: Nudged.of(one) }
+  expect bounds.move_back(Nudged.of(five, -1), five)
+    == MoveBack { way: :up, target: Nudged.of(one) }
 }

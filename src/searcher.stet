@@ -7,7 +7,7 @@
 import ./estimate { Lost }
 import ./fraction { Fraction }
 import ./guided { Guided }
-import ./interval { Interval }
+import ./interval { Interval, Way }
 import ./outcome { Outcome }
 import ./parts { Part }
 import ./simplex { Simplex, TooSlow }
@@ -36,10 +36,10 @@ pub fn Searcher.solve(edit self, ranges: [Interval]) -> Outcome {
 }
 
 // Returns what `Solver.furthest` does.
-pub fn Searcher.furthest(edit self, ranges: [Interval], quantity: Size, sign: Int) -> Fraction? {
+pub fn Searcher.furthest(edit self, ranges: [Interval], quantity: Size, way: Way) -> Fraction? {
   @run(
-    (edit simplex, allowance) => simplex.furthest(ranges, quantity, sign, allowance),
-    (edit guided) => guided.furthest(ranges, quantity, sign),
+    (edit simplex, allowance) => simplex.furthest(ranges, quantity, way, allowance),
+    (edit guided) => guided.furthest(ranges, quantity, way),
   )
 }
 

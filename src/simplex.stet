@@ -6,7 +6,7 @@
 import big { Integer }
 import sorted { SortedSet }
 import ./fraction { Fraction }
-import ./interval { Interval }
+import ./interval { Interval, Way }
 import ./nudged { Bounds, Nudged }
 import ./outcome { Obstacle, Outcome }
 import ./study { Study }
@@ -67,7 +67,7 @@ pub fn Simplex.furthest(
   edit self,
   ranges: [Interval],
   quantity: Size,
-  sign: Int,
+  way: Way,
   allowance: Int,
 ) -> Fraction? {
   @credit = min(@credit, 0) + allowance
@@ -77,8 +77,8 @@ pub fn Simplex.furthest(
   if @search(favorite: quantity) is not none { panic("the statements don't agree") }
 
   var is_stalled = false
-  while @mover(quantity, sign, is_stalled) is some((entering, direction)) {
-    stop = try @first_stop(entering, direction, none)
+  while @mover(quantity, way, is_stalled) is some((entering, its_way)) {
+    stop = try @first_stop(entering, its_way, none)
     is_stalled = stop.gap == Nudged.zero()
     @advance(entering, stop)
   }
@@ -90,15 +90,15 @@ pub fn Simplex.furthest(
   }
 }
 
-// Returns a variable that isn't basic, and which way it has room to go, to move this one by `sign`.
-fn Simplex.mover(self, variable: Size, sign: Int, is_stalled: Bool) -> (Size, Int)? {
+// Returns a variable that isn't basic, and which way it has room to go, to move this one this way.
+fn Simplex.mover(self, variable: Size, way: Way, is_stalled: Bool) -> (Size, Way)? {
   if @tableau.row_of[variable] is some(at) {
     row = @tableau.rows[at]
-    entering = try @best_helper(row, sign, is_stalled, favorite: none)
-    return (entering, sign * row.weight(entering).sign())
+    entering = try @best_helper(row, way, is_stalled, favorite: none)
+    return (entering, way.for_weight(row.weight(entering)))
   }
 
-  if @has_room(variable, sign) { (variable, sign) } else { none }
+  if @has_room(variable, way) { (variable, way) } else { none }
 }
 
 fn Simplex.set_ranges(edit self, ranges: [Interval]) {
@@ -131,8 +131,8 @@ fn Simplex.move(edit self, variable: Size, target: Nudged) {
   }
 }
 
-// A row whose basic variable has to move by `sign`, while all its others are at their bounds.
-data Stuck { row: Size, sign: Int }
+// A row whose basic variable has to move this way, while all its others are at their bounds.
+data Stuck { row: Size, way: Way }
 
 // Brings the basic variables into their bounds one at a time, and never lets one back out. It
 // moves the favorite, if there is one, before any other.
@@ -151,13 +151,13 @@ fn Simplex.repair(edit self, variable: Size, favorite: Size?) -> Stuck? {
   while @tableau.row_of[variable] is some(at) {
     row = @tableau.rows[at]
     back = @bounds[variable].move_back(@values[variable], row.scale) else break
-    choice = @best_helper(row, back.sign, is_stalled, favorite)
-    entering = choice else return Stuck { row: at, sign: back.sign }
+    choice = @best_helper(row, back.way, is_stalled, favorite)
+    entering = choice else return Stuck { row: at, way: back.way }
 
     weight = row.weight(entering)
-    goal = @stop_at(variable, back.target, weight.mul_int(back.sign * weight.sign()))
-    first = @first_stop(entering, back.sign * weight.sign(), goal)
-    stop = first else panic("the goal is a stop")
+    way = back.way.for_weight(weight)
+    goal = @stop_at(variable, back.target, weight.mul_int(way.sign))
+    stop = @first_stop(entering, way, goal) else panic("the goal is a stop")
     is_stalled = stop.gap == Nudged.zero()
     @advance(entering, stop)
   }
@@ -167,8 +167,8 @@ fn Simplex.repair(edit self, variable: Size, favorite: Size?) -> Stuck? {
 
 // The largest weight tends to get there in the fewest steps. But only steps that go nowhere can
 // form a circle, so after one of those, Bland's rule takes the lowest variable.
-fn Simplex.best_helper(self, row: Row, sign: Int, is_stalled: Bool, favorite: Size?) -> Size? {
-  helpers = @helpers(row, sign)
+fn Simplex.best_helper(self, row: Row, way: Way, is_stalled: Bool, favorite: Size?) -> Size? {
+  helpers = @helpers(row, way)
   if is_stalled { return helpers.min() }
   if favorite is some(variable) and helpers.has(variable) {
     variable
@@ -219,17 +219,17 @@ fn Stop.comes_before(self, other: Stop) -> Bool {
   mine.is_below(theirs) or (mine == theirs and @variable < other.variable)
 }
 
-// Returns the first bound that's met as `entering` moves by `sign`, which is `goal` at the latest.
-fn Simplex.first_stop(self, entering: Size, sign: Int, take goal: Stop?) -> Stop? {
-  var velocities: List<(Size, Integer)> = [(entering, Integer.from_int(sign))]
+// Returns the first bound that's met as `entering` moves this way, which is `goal` at the latest.
+fn Simplex.first_stop(self, entering: Size, way: Way, take goal: Stop?) -> Stop? {
+  var velocities: List<(Size, Integer)> = [(entering, Integer.from_int(way.sign))]
   for at in @tableau.columns[entering] {
     row = @tableau.rows[at]
-    velocities.push((row.basic, row.weight(entering).mul_int(sign)))
+    velocities.push((row.basic, row.weight(entering).mul_int(way.sign)))
   }
 
   var first = goal
   for (variable, velocity) in velocities {
-    bound = @bounds[variable].end_toward(velocity.sign()) else continue
+    bound = @bounds[variable].end_toward(if velocity.negative { :down } else { :up }) else continue
     stop = @stop_at(variable, bound, velocity)
     is_already_past = stop.gap.is_below(Nudged.zero())
     is_first = first.map(other => stop.comes_before(other)) else true
@@ -239,16 +239,16 @@ fn Simplex.first_stop(self, entering: Size, sign: Int, take goal: Stop?) -> Stop
   first
 }
 
-// Returns the variables that have room to move the row's basic variable by `sign`.
-fn Simplex.helpers(self, row: Row, sign: Int) -> List<Size> {
+// Returns the variables that have room to move the row's basic variable this way.
+fn Simplex.helpers(self, row: Row, way: Way) -> List<Size> {
   row.weights.filter_map((variable, weight) => {
-    if @has_room(variable, sign * weight.sign()) { some(variable) } else { none }
+    if @has_room(variable, way.for_weight(weight)) { some(variable) } else { none }
   })
 }
 
 // The variable mustn't be basic.
-fn Simplex.has_room(self, variable: Size, sign: Int) -> Bool {
-  not (@bounds[variable].end_toward(sign) is some(bound) and bound == @values[variable])
+fn Simplex.has_room(self, variable: Size, way: Way) -> Bool {
+  not (@bounds[variable].end_toward(way) is some(bound) and bound == @values[variable])
 }
 
 // Puts the row's basic variable at `target`, and makes `entering` basic in its place.
@@ -285,7 +285,7 @@ fn Simplex.obstacle(self, stuck: Stuck) -> Obstacle {
       row.weights.get(total) else Integer.from_int(0)
     }
 
-    weight.mul_int(stuck.sign)
+    weight.mul_int(stuck.way.sign)
   })
 
   Obstacle { multipliers, variables: row.weights.keys() + [row.basic] }

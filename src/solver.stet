@@ -2,7 +2,7 @@
 // proposes answers, with evidence that's checked elsewhere.
 import big { Integer }
 import ./fraction { Fraction }
-import ./interval { Interval }
+import ./interval { Interval, Way }
 import ./outcome { Obstacle }
 import ./parts { Part }
 import ./refutation { Refutation }
@@ -42,20 +42,20 @@ pub fn Solver.propose(edit self, study: Study, lines: Set<Int>) -> Proposal {
   :fit(Values { fractions })
 }
 
-// Returns how far the quantity can go in the direction of `sign`, or none if there's no end. If it
-// can only come close to a number, the result is short of that by too little to pass a whole tick.
-// The quantity has to be a figure's, and the statements on these lines have to agree.
+// Returns how far the quantity can go this way, or none if there's no end. If it can only come
+// close to a number, the result is short of that by too little to pass a whole tick. The quantity
+// has to be a figure's, and the statements on these lines have to agree.
 pub fn Solver.furthest(
   edit self,
   study: Study,
   lines: Set<Int>,
   quantity: Size,
-  sign: Int,
+  way: Way,
 ) -> Fraction? {
   ranges = study.quantities.map(it => it.range(lines))
   for edit searcher in @searchers {
     at = searcher.part.places.find(quantity) else continue
-    return searcher.furthest(ranges_in(searcher.part, ranges, lines), at, sign)
+    return searcher.furthest(ranges_in(searcher.part, ranges, lines), at, way)
   }
 
   panic("the quantity is in none of the parts")

@@ -37,27 +37,27 @@ test "each proposal passes its check, whatever was asked before" (
 }
 
 // Returns how far the first quantity can go, in ticks, once its own figure is dropped.
-fn furthest_of_first(study: Study, sign: Int) -> Text {
+fn furthest_of_first(study: Study, way: Way) -> Text {
   var solver = Solver.new(study)
-  end = solver.furthest(study, study.lines().difference(Set.of([1])), 0, sign) else return "no end"
+  end = solver.furthest(study, study.lines().difference(Set.of([1])), 0, way) else return "no end"
   numeral.exact_text(end.numerator, end.denominator)
 }
 
 test "a quantity goes as far as the others let it, and stops short of an open end" {
-  expect furthest_of_first(shares([5, 30, 30], :stated(:half_up)), 1) == "410"
-  expect furthest_of_first(shares([5, 30, 30], :stated(:half_up)), -1) == "390.5"
-  expect furthest_of_first(shares([5, 30, 30], :stated(:half_down)), 1) == "409.5"
+  expect furthest_of_first(shares([5, 30, 30], :stated(:half_up)), :up) == "410"
+  expect furthest_of_first(shares([5, 30, 30], :stated(:half_up)), :down) == "390.5"
+  expect furthest_of_first(shares([5, 30, 30], :stated(:half_down)), :up) == "409.5"
 }
 
 test "a quantity stops at its own limit" {
-  expect furthest_of_first(shares([5, 50, 50], :stated(:half_up)), -1) == "0"
-  expect furthest_of_first(shares([5], :stated(:half_up)), each(1, -1)) == "1000"
+  expect furthest_of_first(shares([5, 50, 50], :stated(:half_up)), :down) == "0"
+  expect furthest_of_first(shares([5], :stated(:half_up)), each(Way.all)) == "1000"
 }
 
 test "a quantity that nothing holds back has no end" {
   free = Quantity { limits: Interval {}, figure: figure(1, 3, :stated(:half_up)) }
   debt = Quantity { limits: Interval { low: interval.End { at: Integer.from_int(0) } } }
   study = Study.new([free, debt], [equation(2, [1, 1])])
-  expect furthest_of_first(study, 1) == "0"
-  expect furthest_of_first(study, -1) == "no end"
+  expect furthest_of_first(study, :up) == "0"
+  expect furthest_of_first(study, :down) == "no end"
 }

@@ -12,6 +12,7 @@ FAULTY_SOLVER = """
 import big { Integer }
 import ./fraction { Fraction }
 import ./honest
+import ./interval { Way }
 import ./refutation { Refutation }
 import ./study { Study, Values }
 
@@ -54,17 +55,17 @@ pub fn Solver.propose(edit self, study: Study, lines: Set<Int>) -> Proposal {
 }
 
 // These faults spoil every call.
-pub fn Solver.furthest(edit self, study: Study, lines: Set<Int>, at: Size, sign: Int) -> Fraction? {
+pub fn Solver.furthest(edit self, study: Study, lines: Set<Int>, at: Size, way: Way) -> Fraction? {
   fault = Env.get("FAULT").map(name => "{name}") else ""
-  if fault == "sees no end" and sign < 0 { return none }
+  if fault == "sees no end" and way is :down { return none }
   made_up = Fraction { numerator: Integer.from_int(1000), denominator: Integer.from_int(1) }
-  end = @honest.furthest(study, lines, at, sign) else {
+  end = @honest.furthest(study, lines, at, way) else {
     return if fault == "makes up an end" { made_up } else { none }
   }
 
   // A step is 10 ticks in these studies.
   error = if fault == "goes too far" { 10 } else if fault == "stops short" { -10 } else { 0 }
-  Fraction { ..end, numerator: end.numerator.add(end.denominator.mul_int(error * sign)) }
+  Fraction { ..end, numerator: end.numerator.add(end.denominator.mul_int(error * way.sign)) }
 }
 """
 
