@@ -67,12 +67,13 @@ pub fn Guided.solve(edit self, ranges: [Interval]) -> Outcome {
 pub fn Guided.furthest(edit self, ranges: [Interval], quantity: Size, way: Way) -> Fraction? {
   var end = try @outer_end(ranges, quantity, way), asked = copy ranges
   loop {
+    // To get anywhere within the tick before an open end is to reach it.
     from = End { at: end.at.sub_int(if end.is_open { way.sign } else { 0 }), is_open: end.is_open }
     asked[quantity] = ranges[quantity].intersection(
       if way is :up { Interval { low: from } } else { Interval { high: from } }
     )
-    blocked = @search(asked)
-      else return Fraction { numerator: from.at.add(end.at), denominator: Integer.from_int(2) }
+    blocked =
+      @search(asked) else return Nudged.inside(end, way.opposite()).to_the_tick(Integer.from_int(1))
     end = blocked.end_for(quantity, ranges)
   }
 }

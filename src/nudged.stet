@@ -14,6 +14,11 @@ pub fn Nudged.of(whole: Integer, nudges: Int = 0) -> Nudged {
 
 pub fn Nudged.zero() -> Nudged { Nudged.of(Integer.from_int(0)) }
 
+// Returns the last number that an end allows. Its range is on the `inward` side of it.
+pub fn Nudged.inside(end: End, inward: Way) -> Nudged {
+  Nudged.of(end.at, if end.is_open { inward.sign } else { 0 })
+}
+
 pub fn Nudged.add(self, other: Nudged) -> Nudged {
   Nudged { whole: @whole.add(other.whole), nudges: @nudges.add(other.nudges) }
 }
@@ -44,18 +49,21 @@ pub fn Nudged.over(self, take scale: Integer, fineness: Integer) -> Fraction {
   Fraction { numerator: @numerator(fineness), denominator: scale.mul(fineness) }
 }
 
+// Returns this number divided by `scale`, as a fraction that's on the same side of every whole
+// tick. Any multiple of 1 / `scale` may be a whole tick, so the nudges, however many, become half
+// of that.
+pub fn Nudged.to_the_tick(self, scale: Integer) -> Fraction {
+  Fraction { numerator: @whole.mul_int(2).add_int(@nudges.sign()), denominator: scale.mul_int(2) }
+}
+
 // A closed range.
 pub data Bounds { low: Nudged? = none, high: Nudged? = none }
 
 pub fn Bounds.of(interval: Interval) -> Bounds {
   Bounds {
-    low: interval.low.map(end => inside(end, :up)),
-    high: interval.high.map(end => inside(end, :down)),
+    low: interval.low.map(end => Nudged.inside(end, :up)),
+    high: interval.high.map(end => Nudged.inside(end, :down)),
   }
-}
-
-fn inside(end: End, inward: Way) -> Nudged {
-  Nudged.of(end.at, if end.is_open { inward.sign } else { 0 })
 }
 
 // What would bring a value back into its bounds.
@@ -89,4 +97,11 @@ test "a value on an open end moves back to one nudge inside it" {
   expect bounds.move_back(Nudged.of(five), five) is none
   expect bounds.move_back(Nudged.of(five, -1), five)
     == MoveBack { way: :up, target: Nudged.of(one) }
+}
+
+test "any number of nudges stops short of the next whole tick" {
+  nudges = each(1, 1000)
+  three = Integer.from_int(3)
+  expect Nudged.of(Integer.from_int(5), nudges).to_the_tick(three)
+    == Fraction { numerator: Integer.from_int(11), denominator: Integer.from_int(6) }
 }

@@ -50,6 +50,8 @@ fn Searcher.run<T>(
 ) -> T {
   loop {
     return by_tableau(edit @simplex, @allowance) catch _ {
+      // The allowance doubles whenever the floats get lost. So as a seed, it keeps the next try
+      // from getting lost in the same way, while the same file still always gets the same answer.
       var guided = @guided.take() else Guided.new(@part.study, seed: @allowance)
       answer = by_floats(edit guided) catch _ {
         @allowance *= 2

@@ -83,11 +83,7 @@ pub fn Simplex.furthest(
     @advance(entering, stop)
   }
 
-  value = @values[quantity]
-  Fraction {
-    numerator: value.whole.mul_int(2).add_int(value.nudges.sign()),
-    denominator: @scale_of(quantity).mul_int(2),
-  }
+  @values[quantity].to_the_tick(@scale_of(quantity))
 }
 
 // Returns a variable that isn't basic, and which way it has room to go, to move this one this way.
