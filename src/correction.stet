@@ -176,7 +176,7 @@ fn Unknown.last_to_fit(self, edit solver: Solver, way: Way) -> Integer? {
     return none
   }
 
-  last = @printed.for_value(end.numerator, end.denominator, way)
+  last = @printed.for_value(end, way)
   next = Printed { ..last, steps: last.steps.add_int(way.sign) }
   if not @can_be_in(edit solver, last.interval()) { panic("the solver's end is too far") }
   if @can_be_in(edit solver, next.onward(way)) { panic("the solver's end is too near") }

@@ -8,7 +8,7 @@ fn system_of(rows: [[Small; 4]; 3]) -> List<List<(Size, Integer)>> {
 
 test "the solution is exact" {
   values = solve(system_of([[3, 0, 0, -1], [1, 1, 0, -1], [0, 3, -2, 1]])) else panic("no solution")
-  expect values.map(it => numeral.exact_text(it.numerator, it.denominator)) == ["1/3", "2/3", "1.5"]
+  expect values.map(it => numeral.exact_text(it)) == ["1/3", "2/3", "1.5"]
 }
 
 test "a system is solved unless its determinant is zero" (rows: [[Small; 4]; 3]) {

@@ -129,7 +129,7 @@ fn Guided.search(edit self, ranges: [Interval]) -> Blocked? {
 
 fn Guided.is_within(self, ranges: [Interval]) -> Bool {
   for at, value in @origin {
-    if not ranges[at].contains(value.numerator, value.denominator) { return false }
+    if not ranges[at].contains(value) { return false }
   }
 
   true

@@ -1,5 +1,6 @@
 // Ranges of exact numbers. Each end is a whole number, and may be open, closed or absent.
 import big { Integer }
+import ./fraction { Fraction }
 import ./ratio { Ratio }
 
 // An open end leaves out the number that it's at.
@@ -48,28 +49,27 @@ pub spec fn Interval.touches(self, x: Ratio) -> Bool {
     and (if @high is some(high) { x.numerator <= high.at.value() * x.denominator } else { true })
 }
 
-// Returns whether the fraction is in the interval. Its denominator has to be positive.
-pub fn Interval.contains(self, numerator: Integer, denominator: Integer) -> Bool {
-  claim result == @has(Ratio { numerator: numerator.value(), denominator: denominator.value() })
+pub fn Interval.contains(self, x: Fraction) -> Bool {
+  claim result == @has(x.value())
 
   if @low is some(low) {
-    order = low.compare(numerator, denominator)
+    order = low.compare(x)
     if order > 0 or (order == 0 and low.is_open) { return false }
   }
 
   if @high is some(high) {
-    order = high.compare(numerator, denominator)
+    order = high.compare(x)
     if order < 0 or (order == 0 and high.is_open) { return false }
   }
 
   true
 }
 
-fn End.compare(self, numerator: Integer, denominator: Integer) -> Int {
-  if denominator.to_int() == 1 {
-    @at.compare(numerator)
+fn End.compare(self, x: Fraction) -> Int {
+  if x.denominator.to_int() == 1 {
+    @at.compare(x.numerator)
   } else {
-    @at.mul(denominator).compare(numerator)
+    @at.mul(x.denominator).compare(x.numerator)
   }
 }
 

@@ -1,4 +1,4 @@
-import ./samples { Small }
+import ./samples { Small, quotient }
 
 data SmallEnd { at: Small, is_open: Bool }
 
@@ -11,9 +11,7 @@ fn small_interval(low: SmallEnd?, high: SmallEnd?) -> Interval {
 
 // Lists the interval's members from -4 to 4, counted in halves.
 fn halves_in(interval: Interval) -> List<Int> {
-  List
-    .filled_by(17, i => i - 8)
-    .filter(n => interval.contains(Integer.from_int(n), Integer.from_int(2)))
+  List.filled_by(17, i => i - 8).filter(n => interval.contains(quotient(n, 2)))
 }
 
 test "a closed end is in the interval, and an open one isn't" {

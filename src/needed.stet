@@ -190,11 +190,10 @@ spec fn Conflict.mends(self, spared: Statement, at: Size, values: Values) -> Boo
 fn Conflict.is_mended(self, spared: Statement, at: Size, values: Values) -> Bool {
   claim if result { @mends(spared, at, values) }
 
-  Fraction { numerator, denominator } = values.fractions[at]
+  value = values.fractions[at]
   quantity = @study.quantities[at]
   match spared {
-    :figure(own) => own == at and quantity.range(@lines).contains(numerator, denominator)
-    :equation(row) =>
-      quantity.limits.contains(numerator, denominator) and @study.equations[row].holds(values)
+    :figure(own) => own == at and quantity.range(@lines).contains(value)
+    :equation(row) => quantity.limits.contains(value) and @study.equations[row].holds(values)
   }
 }

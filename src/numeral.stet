@@ -2,6 +2,7 @@
 import big { Integer }
 import system
 import ./divisors { divide_exactly, gcd }
+import ./fraction { Fraction }
 import ./ratio { Ratio }
 
 // A decimal as it was written, so 45.20 is 4520 with 2 places.
@@ -78,13 +79,12 @@ pub fn power_of_ten(exponent: Size) -> Integer {
 }
 
 // Writes the fraction as a decimal if that ends, and otherwise in lowest terms, as in 100/3.
-pub fn exact_text(numerator: Integer, denominator: Integer) -> Text {
-  require denominator.sign() > 0
-  claim spells(result, Ratio { numerator: numerator.value(), denominator: denominator.value() })
+pub fn exact_text(x: Fraction) -> Text {
+  claim spells(result, x.value())
 
-  common = gcd(numerator, denominator)
-  top = divide_exactly(numerator, common)
-  bottom = divide_exactly(denominator, common)
+  common = gcd(x.numerator, x.denominator)
+  top = divide_exactly(x.numerator, common)
+  bottom = divide_exactly(x.denominator, common)
   if places_needed(bottom) is some(places) {
     Numeral { digits: divide_exactly(top.mul(power_of_ten(places)), bottom), places }.text()
   } else {
@@ -107,8 +107,8 @@ fn places_needed(denominator: Integer) -> Size? {
 }
 
 // Returns the decimal with this many places that's nearest to the fraction.
-pub fn rounded(numerator: Integer, denominator: Integer, places: Size) -> Numeral {
-  digits = numerator.mul(power_of_ten(places)).div_rounded(denominator, :half_even)
+pub fn rounded(x: Fraction, places: Size) -> Numeral {
+  digits = x.numerator.mul(power_of_ten(places)).div_rounded(x.denominator, :half_even)
   Numeral { digits: digits else panic("the denominator is zero"), places }
 }
 

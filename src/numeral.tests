@@ -1,5 +1,7 @@
+import ./samples { quotient }
+
 fn fraction_text(numerator: Int, denominator: Int) -> Text {
-  exact_text(Integer.from_int(numerator), Integer.from_int(denominator))
+  exact_text(quotient(numerator, denominator))
 }
 
 test "a decimal keeps the places that it was written with" {
@@ -30,9 +32,11 @@ test "a fraction is a decimal only if that's exact" {
 test "a long fraction is written in full" {
   one = Integer.from_int(1)
   tiny = power_of_ten(60)
-  expect exact_text(tiny.sub(one).neg(), tiny) == "-0.{"9".repeat(60)}"
-  expect exact_text(one, one.shl(100)).size == 102
-  expect exact_text(one, tiny.mul_int(3)) == "1/3{"0".repeat(60)}"
+  expect exact_text(Fraction { numerator: tiny.sub(one).neg(), denominator: tiny })
+    == "-0.{"9".repeat(60)}"
+  expect exact_text(Fraction { numerator: one, denominator: one.shl(100) }).size == 102
+  expect exact_text(Fraction { numerator: one, denominator: tiny.mul_int(3) })
+    == "1/3{"0".repeat(60)}"
 }
 
 type Denominator = Int where 1 <= it <= 2000

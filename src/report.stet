@@ -3,6 +3,7 @@ import big { Integer }
 import unicode
 import ./correction { Correction }
 import ./findings { Finding }
+import ./fraction { Fraction }
 import ./interval { End, Interval }
 import ./meaning
 import ./numeral { Numeral, exact_text, number_in, power_of_ten }
@@ -60,14 +61,13 @@ fn value_rows(paper: Paper, values: Values) -> List<ValueRow> {
     :figure(declaration) = label.role else continue
     suffix = declaration.kind.unit.suffix
     printed = declaration.rounded.map(it => "{it.value.text()}{suffix}") else "?"
-    numerator = values.fractions[at].numerator
-    denominator = values.fractions[at].denominator.mul(power_of_ten(paper.ticks.places))
-    value = exact_text(numerator, denominator)
+    exact = paper.ticks.in_units(values.fractions[at])
+    value = exact_text(exact)
     var after_value: Text = suffix
     if value.has('/') {
       // Under the assumed rule too, 12.4999… mustn't be shown as about 12.5 for a printed 12.
       range = paper.study.quantities[at].with_half_up().range(lines)
-      nearby = decimal_within(range, paper.ticks, numerator, denominator)
+      nearby = decimal_within(range, paper.ticks, exact)
       after_value.add(" (about {nearby.text()}{suffix})")
     }
 
@@ -75,8 +75,7 @@ fn value_rows(paper: Paper, values: Values) -> List<ValueRow> {
 
     // It's the same number over its own denominator as over the world's.
     prove numeral.spells(value, paper.world_of(values).named(label.name)) by {
-      spec exact = Ratio { numerator: numerator.value(), denominator: denominator.value() }
-      prove exact.equals(paper.world_of(values).named(label.name))
+      prove exact.value().equals(paper.world_of(values).named(label.name))
     }
 
     rows.push(ValueRow { name: label.name, printed, value, after_value })
@@ -87,16 +86,12 @@ fn value_rows(paper: Paper, values: Values) -> List<ValueRow> {
 
 // Rounds a fraction whose decimal never ends, keeping enough places for it to stay in its range.
 // There are always enough, since such a fraction can't be on one of the range's ends.
-fn decimal_within(
-  range: Interval,
-  ticks: Ticks,
-  numerator: Integer,
-  denominator: Integer,
-) -> Numeral {
+fn decimal_within(range: Interval, ticks: Ticks, exact: Fraction) -> Numeral {
   var extra_places: Size = 3
   loop {
-    nearby = numeral.rounded(numerator, denominator, ticks.places + extra_places)
-    if range.contains(nearby.digits, power_of_ten(extra_places)) { return nearby }
+    nearby = numeral.rounded(exact, ticks.places + extra_places)
+    in_ticks = Fraction { numerator: nearby.digits, denominator: power_of_ten(extra_places) }
+    if range.contains(in_ticks) { return nearby }
     extra_places += 1
   }
 }
@@ -178,7 +173,7 @@ fn describe_rounding(paper: Paper, at: Size, figure: Figure) -> Text {
     :stated(rule) =>
       "rounding {syntax.rule_name(rule)}, so {describe_range(paper, label, printed.interval())}"
     :assumed => {
-      step = exact_text(printed.half_step.mul_int(2), power_of_ten(paper.ticks.places))
+      step = exact_text(paper.ticks.in_units(Fraction.whole(printed.half_step.mul_int(2))))
       "assumed to be rounded to the nearest {step}{label.unit().suffix}"
     }
   }
@@ -285,7 +280,7 @@ fn Bound.of(end: End, ticks: Ticks) -> Bound {
     }
   }
 
-  number = exact_text(end.at, power_of_ten(ticks.places))
+  number = exact_text(ticks.in_units(Fraction.whole(end.at)))
 
   Bound { number, comparison: if end.is_open { "<" } else { "<=" } }
 }

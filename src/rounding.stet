@@ -1,5 +1,6 @@
 // What a rounded figure says about the value behind it.
 import big { Integer }
+import ./fraction { Fraction }
 import ./interval { End, Interval, Way }
 import ./meaning { Steps }
 import ./ratio { Ratio }
@@ -26,15 +27,15 @@ pub fn Printed.value(self) -> Integer { @steps.mul_int(2).mul(@half_step) }
 
 // Returns how the fraction would be printed, with the same step and rule. If the rule leaves a tie
 // open, it goes this way.
-pub fn Printed.for_value(self, numerator: Integer, denominator: Integer, way: Way) -> Printed {
+pub fn Printed.for_value(self, x: Fraction, way: Way) -> Printed {
   claim result.half_step == @half_step and result.rule == @rule
 
   round: Round = match @rule {
     :stated(stated) => stated
-    :assumed => if numerator.sign() == way.sign { :half_up } else { :half_down }
+    :assumed => if x.numerator.sign() == way.sign { :half_up } else { :half_down }
   }
 
-  steps = numerator.div_rounded(denominator.mul(@half_step).mul_int(2), round)
+  steps = x.numerator.div_rounded(x.denominator.mul(@half_step).mul_int(2), round)
   Printed { ..self, steps: steps else panic("the denominator is zero") }
 }
 

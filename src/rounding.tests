@@ -1,3 +1,5 @@
+import ./samples { quotient }
+
 // Shows the interval of a figure that was printed in steps of 10.
 fn shown(steps: Int, rule: Rule) -> Text {
   printed = Printed { steps: Integer.from_int(steps), half_step: Integer.from_int(5), rule }
@@ -25,7 +27,7 @@ test "by the assumed rule, a tie belongs to both of its figures" {
 
 fn steps_for(ticks: Int, rule: Rule, way: Way) -> Int? {
   printed = Printed { steps: Integer.from_int(0), half_step: Integer.from_int(5), rule }
-  printed.for_value(Integer.from_int(ticks), Integer.from_int(1), way).steps.to_int()
+  printed.for_value(quotient(ticks, 1), way).steps.to_int()
 }
 
 test "only a tie that the rule leaves open goes the way that's asked for" {

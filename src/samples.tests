@@ -8,6 +8,10 @@ import ./syntax { Rule }
 
 pub fn integers(numbers: [Int]) -> List<Integer> { numbers.map(n => Integer.from_int(n)) }
 
+pub fn quotient(numerator: Int, denominator: Int) -> Fraction {
+  Fraction { numerator: Integer.from_int(numerator), denominator: Integer.from_int(denominator) }
+}
+
 pub fn between(low: Int, high: Int) -> Interval {
   Interval { low: End { at: Integer.from_int(low) }, high: End { at: Integer.from_int(high) } }
 }
@@ -38,8 +42,7 @@ pub fn shares(percents: [Int], rule: Rule) -> Study {
 }
 
 pub fn values(numerators: [Int], denominator: Int = 1) -> Values {
-  below = Integer.from_int(denominator)
-  Values { fractions: integers(numerators).map(n => Fraction { numerator: n, denominator: below }) }
+  Values { fractions: numerators.map(n => quotient(n, denominator)) }
 }
 
 pub type Small = Int where -3 <= it <= 3

@@ -293,7 +293,7 @@ fn Simplex.exact_values(self) -> List<Fraction> {
   var fineness = Integer.from_int(1)
   for at, range in @ranges {
     if @values[at].nudges.is_zero() { continue }
-    while not range.contains(@values[at].numerator(fineness), @scale_of(at).mul(fineness)) {
+    while not range.contains(@values[at].over(@scale_of(at), fineness)) {
       fineness = fineness.mul_int(10)
     }
   }

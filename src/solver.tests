@@ -40,7 +40,7 @@ test "each proposal passes its check, whatever was asked before" (
 fn furthest_of_first(study: Study, way: Way) -> Text {
   var solver = Solver.new(study)
   end = solver.furthest(study, study.lines().difference(Set.of([1])), 0, way) else return "no end"
-  numeral.exact_text(end.numerator, end.denominator)
+  numeral.exact_text(end)
 }
 
 test "a quantity goes as far as the others let it, and stops short of an open end" {

@@ -310,7 +310,7 @@ pub fn Study.accepts(self, lines: Set<Int>, values: Values) -> Bool {
   for at, quantity in @quantities {
     value = values.fractions[at]
     proof equals_are_allowed_alike(quantity, lines, value.value(), values.point().at(at))
-    if not quantity.range(lines).contains(value.numerator, value.denominator) { return false }
+    if not quantity.range(lines).contains(value) { return false }
   }
 
   for equation in @equations {

@@ -1,6 +1,7 @@
 // Turns the numbers and figures in a file into quantities, which are counted in ticks.
 import big { Integer }
 import ./divisors { divide_exactly }
+import ./fraction { Fraction }
 import ./interval { End, Interval }
 import ./meaning { Steps }
 import ./numeral { Numeral, power_of_ten }
@@ -25,6 +26,11 @@ fn Ticks.of(self, numeral: Numeral) -> Integer {
   digits = numeral.padded(@places)
   proof big.exponents_add(10, @places - numeral.places, numeral.places)
   digits
+}
+
+// Returns what this many ticks come to in the file's own units.
+pub fn Ticks.in_units(self, count: Fraction) -> Fraction {
+  Fraction { numerator: count.numerator, denominator: count.denominator.mul(power_of_ten(@places)) }
 }
 
 // Whether `x` is the quantity's only value.
