@@ -1,7 +1,8 @@
+import ./fit { Values }
 import ./refutation { Refutation }
 import ./samples { SmallLine, SmallStudy, between, equation, toggled_lines }
 import ./simplex { Simplex }
-import ./study { Quantity, Values }
+import ./study { Quantity }
 
 fn ranges_of(study: Study, lines: Set<Int>) -> List<Interval> {
   study.quantities.map(it => it.range(lines))
@@ -14,7 +15,7 @@ fn agree(edit guided: Guided, study: Study, lines: Set<Int>) -> Bool {
   if ranges.any(it => it.is_empty()) { return false }
   outcome = guided.solve(ranges)
   match outcome {
-    :fit(fractions) => expect study.accepts(lines, Values { fractions })
+    :fit(fractions) => expect Values { fractions }.fit(study, lines)
     :stuck(obstacle) => expect Refutation.combination(obstacle.multipliers).refutes(study, lines)
   }
 

@@ -7,10 +7,11 @@
 part proofs/needed
 
 import big { Integer }
+import ./fit { Values }
 import ./fraction { Fraction }
 import ./parts { lists_users }
 import ./ratio
-import ./study { Point, Study, Term, Values }
+import ./study { Point, Study, Term }
 import ./verdict { agrees_without }
 
 // Each step along a chain takes a level of the stack. A longer chain just takes another search.
@@ -130,7 +131,7 @@ fn remedies(study: Study, statement: Statement, values: Values) -> List<(Size, F
       [(at, Fraction.whole(figure.printed.value()))]
     }
     :equation(row) => {
-      excess = study.equations[row].total_for(values)
+      excess = values.total_for(study.equations[row])
       study.equations[row].terms.filter_map(term => {
         if term.weight.is_zero() { return none }
         change = excess.times(Integer.from_int(-term.weight.sign())).over(term.weight.abs())
@@ -194,6 +195,6 @@ fn Conflict.is_mended(self, spared: Statement, at: Size, values: Values) -> Bool
   quantity = @study.quantities[at]
   match spared {
     :figure(own) => own == at and quantity.range(@lines).contains(value)
-    :equation(row) => quantity.limits.contains(value) and @study.equations[row].holds(values)
+    :equation(row) => quantity.limits.contains(value) and values.satisfy(@study.equations[row])
   }
 }

@@ -9,7 +9,7 @@ fn shown_by(whole: Study, dropped: Int, numerators: [Int]) -> List<Int> {
   lines = whole.lines()
   others = lines.difference(Set.of([dropped]))
   users = parts.users_of_quantities(whole)
-  expect whole.accepts(others, values(numerators))
+  expect values(numerators).fit(whole, others)
   var needed = Set<Int>()
   Conflict { study: whole, users, lines }.add_needed(
     edit needed,

@@ -1,8 +1,9 @@
 // Turns the lines of a file into a study, and keeps the names and words that a report needs.
+import ./fit { Values }
 import ./meaning { Steps, World }
 import ./numeral { power_of_ten }
 import ./relationships
-import ./study { Equation, Point, Quantity, Study, Values }
+import ./study { Equation, Point, Quantity, Study }
 import ./symbols { Label, Symbols }
 import ./syntax { Entry, Line, Literal, Operand, Relationship, Rule }
 import ./ticks { Ticks }

@@ -3,13 +3,14 @@ import big { Integer }
 import unicode
 import ./correction { Correction }
 import ./findings { Finding }
+import ./fit { Values }
 import ./fraction { Fraction }
 import ./interval { End, Interval }
 import ./meaning
 import ./numeral { Numeral, exact_text, number_in, power_of_ten }
 import ./paper { Paper }
 import ./ratio { Ratio }
-import ./study { Figure, Quantity, Study, Values }
+import ./study { Figure, Quantity, Study }
 import ./symbols { Label }
 import ./syntax { Declaration, Rounded }
 import ./ticks { Ticks }
@@ -113,7 +114,7 @@ fn tie_warning(study: Study, values: Values) -> Text {
   // put in doubt.
   claim result.is_empty() == agrees_half_up(study)
 
-  if not study.assumes_a_rule() or study.with_half_up().accepts(study.lines(), values) { return "" }
+  if not study.assumes_a_rule() or values.fit(study.with_half_up(), study.lines()) { return "" }
   "\nThis needs an exact tie to have been rounded toward zero. With rounding half-up, these statements conflict.\n"
 }
 

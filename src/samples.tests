@@ -1,9 +1,10 @@
 // Short ways to build studies in tests. Figures are printed in steps of 10 ticks.
 import big { Integer }
+import ./fit { Values }
 import ./fraction { Fraction }
 import ./interval { End, Interval }
 import ./rounding { Printed }
-import ./study { Equation, Figure, Quantity, Study, Term, Values }
+import ./study { Equation, Figure, Quantity, Study, Term }
 import ./syntax { Rule }
 
 pub fn integers(numbers: [Int]) -> List<Integer> { numbers.map(n => Integer.from_int(n)) }

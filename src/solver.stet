@@ -1,13 +1,14 @@
 // Searches for values that fit, in one part of a study at a time. Nothing here is trusted: it only
 // proposes answers, with evidence that's checked elsewhere.
 import big { Integer }
+import ./fit { Values }
 import ./fraction { Fraction }
 import ./interval { Interval, Way }
 import ./outcome { Obstacle }
 import ./parts { Part }
 import ./refutation { Refutation }
 import ./searcher { Searcher }
-import ./study { Study, Values }
+import ./study { Study }
 import ./variables { Numbering, with_totals }
 
 // A conflict has the lines that its refutation uses.

@@ -19,7 +19,7 @@ test "a value stops short of a boundary that its rule leaves out" {
 test "the nudge shrinks until there's room for it" {
   // These 15 shares have to gain 70 ticks, and each can gain less than 5.
   study = shares(List.filled(13, 7) + [2, 0], :stated(:half_up))
-  expect propose_all(study) is :fit(found) and study.accepts(study.lines(), found)
+  expect propose_all(study) is :fit(found) and found.fit(study, study.lines())
 }
 
 test "each proposal passes its check, whatever was asked before" (
@@ -30,7 +30,7 @@ test "each proposal passes its check, whatever was asked before" (
   var solver = Solver.new(study)
   for lines in toggled_lines(study, toggles) {
     match solver.propose(study, lines) {
-      :fit(found) => expect study.accepts(lines, found)
+      :fit(found) => expect found.fit(study, lines)
       :conflict(used, refutation) => expect lines.has_all(used) and refutation.refutes(study, used)
     }
   }

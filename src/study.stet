@@ -4,7 +4,6 @@
 // Everything is counted in *ticks*, a unit so small that each printed number and each rounding
 // boundary is a whole number of them. The unrounded values may be any fractions of a tick.
 import big { Integer }
-import ./fraction { Fraction }
 import ./interval { End, Interval }
 import ./rounding { Printed }
 import ./ratio { Ratio }
@@ -43,26 +42,8 @@ pub fn Study.new(take quantities: List<Quantity>, take equations: List<Equation>
   Study { quantities, equations }
 }
 
-// A value for each quantity. One denominator for thousands of rates would have thousands of digits.
-pub data Values { fractions: List<Fraction> }
-
-// The same for claims, over one denominator. Its numbers and lists have no limit.
+// A value for each quantity, over one denominator. It's for claims, so its numbers have no limit.
 pub spec data Point { numerators: List<Int>, denominator: Int }
-
-pub spec fn Values.point(self) -> Point { over_one_denominator(@fractions) }
-
-spec fn over_one_denominator(fractions: [Fraction]) -> Point {
-  claim result.denominator > 0 and result.numerators.size == fractions.size
-  claim every at, fraction in fractions { fraction.value().equals(result.at(at)) }
-
-  last = fractions.last() else return Point { numerators: [], denominator: 1 }
-  before = over_one_denominator(fractions[..fractions.size - 1])
-  Point {
-    numerators: before.numerators.map(n => n * last.denominator.value())
-      + [last.numerator.value() * before.denominator],
-    denominator: before.denominator * last.denominator.value(),
-  }
-}
 
 pub spec fn Point.numerator(self, quantity: Int) -> Int { @numerators.get(quantity) else 0 }
 
@@ -300,60 +281,6 @@ pub fn Study.directions(self) -> Study {
 
   quantities = @quantities.map(quantity => Quantity { limits: quantity.limits.directions() })
   Study.new(quantities, copy @equations)
-}
-
-// Returns whether the values are within the limits, and make the statements on these lines true.
-pub fn Study.accepts(self, lines: Set<Int>, values: Values) -> Bool {
-  claim result == @is_fit_by(lines, values.point())
-
-  if values.fractions.size != @quantities.size { return false }
-  for at, quantity in @quantities {
-    value = values.fractions[at]
-    proof equals_are_allowed_alike(quantity, lines, value.value(), values.point().at(at))
-    if not quantity.range(lines).contains(value) { return false }
-  }
-
-  for equation in @equations {
-    if lines.has(equation.line) and not equation.holds(values) { return false }
-  }
-
-  true
-}
-
-pub fn Equation.holds(self, values: Values) -> Bool {
-  claim result == (@total(values.point()) == 0)
-
-  @total_for(values).numerator.is_zero()
-}
-
-pub fn Equation.total_for(self, values: Values) -> Fraction {
-  claim result.value().is_quotient(@total(values.point()), values.point().denominator)
-
-  spec point = values.point()
-  var total = Fraction.whole(Integer.from_int(0))
-  for at, term in @terms {
-    invariant total.value().is_quotient(
-      @terms[..at].sum(done => done.weight.value() * point.numerator(done.quantity)),
-      point.denominator,
-    )
-
-    value = values.fractions[term.quantity]
-    product = value.times(term.weight)
-    spec before = total.value()
-    total = total.plus(product)
-    proof ratio.one_more_product(
-      before,
-      @terms[..at].sum(done => done.weight.value() * point.numerator(done.quantity)),
-      value.value(),
-      point.numerator(term.quantity),
-      term.weight.value(),
-      product.value(),
-      total.value(),
-      point.denominator,
-    )
-  }
-
-  total
 }
 
 pub proof fn equals_are_allowed_alike(quantity: Quantity, lines: Set<Int>, a: Ratio, b: Ratio) {

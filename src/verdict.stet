@@ -1,9 +1,10 @@
 // Reaches a verdict on a study. The solver proposes each answer, and it only counts once its
 // evidence has passed a proved check.
+import ./fit { Values }
 import ./needed { Conflict }
 import ./parts
 import ./solver { Solver }
-import ./study { Point, Study, Values }
+import ./study { Point, Study }
 
 pub type Verdict = consistent(Values) | conflict(lines: Set<Int>)
 
@@ -122,7 +123,7 @@ pub fn decide(edit solver: Solver, study: Study, lines: Set<Int>) -> Verdict {
 
   match take solver.propose(study, lines) {
     :fit(values) => {
-      if not study.accepts(lines, values) { panic("the solver's values don't fit") }
+      if not values.fit(study, lines) { panic("the solver's values don't fit") }
       :consistent(values)
     }
     :conflict(used, refutation) => {

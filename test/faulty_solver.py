@@ -10,11 +10,12 @@ from pathlib import Path
 # Stands in for src/solver.stet, and spoils the real solver's answers as $FAULT says.
 FAULTY_SOLVER = """
 import big { Integer }
+import ./fit { Values }
 import ./fraction { Fraction }
 import ./honest
 import ./interval { Way }
 import ./refutation { Refutation }
-import ./study { Study, Values }
+import ./study { Study }
 
 pub type Proposal = fit(Values) | conflict(lines: Set<Int>, Refutation)
 pub type Solver { honest: honest.Solver, calls: Int = 0 }
