@@ -3,10 +3,12 @@
 //
 // Everything is counted in *ticks*, a unit so small that each printed number and each rounding
 // boundary is a whole number of them. The unrounded values may be any fractions of a tick.
+part derived
+
 import big { Integer }
 import ./interval { End, Interval }
-import ./rounding { Printed }
 import ./ratio { Ratio }
+import ./rounding { Printed }
 
 pub data Figure { line: Int, printed: Printed }
 
@@ -77,6 +79,16 @@ pub spec fn Study.is_fit_by(self, lines: Set<Int>, point: Point) -> Bool {
 // Whether the statements on these lines can all be true.
 pub spec fn Study.agrees(self, lines: Set<Int>) -> Bool {
   any point: Point { @is_fit_by(lines, point) }
+}
+
+// Whether the point would fit if each open limit were closed. Its denominator may be zero, and then
+// it stands for a direction that has no end. The figures are ignored.
+pub spec fn Study.extends_to(self, lines: Set<Int>, point: Point) -> Bool {
+  point.denominator >= 0
+    and (every at, quantity in @quantities { quantity.limits.touches(point.at(at)) })
+    and every equation in @equations {
+      if lines.has(equation.line) { equation.total(point) == 0 }
+    }
 }
 
 // Whether the figure on this line would be printed as this many steps, if it had the value `x`.
@@ -180,107 +192,8 @@ pub fn Quantity.range(self, lines: Set<Int>) -> Interval {
   }
 }
 
-// Returns the study as it would be if none of its figures had been rounded.
-pub fn Study.unrounded(self) -> Study {
-  claim every lines: Set<Int> {
-    every point: Point {
-      result.is_fit_by(lines, point) == (@is_fit_by(lines, point) and @is_as_printed(point))
-    }
-  }
-
-  Study.new(@quantities.map(quantity => quantity.unrounded()), copy @equations)
-}
-
-fn Quantity.unrounded(self) -> Quantity {
-  claim result.figure == @figure
-  claim every x: Ratio {
-    if x.denominator > 0 {
-      result.limits.has(x) == (@limits.has(x) and @is_as_printed(x))
-    }
-  }
-
-  figure = @figure else return copy self
-  end = End { at: figure.printed.value() }
-  Quantity { limits: @limits.intersection(Interval { low: end, high: end }), figure }
-}
-
 pub fn Study.assumes_a_rule(self) -> Bool {
   @quantities.any(quantity => quantity.figure is some(figure) and figure.printed.rule is :assumed)
-}
-
-// Returns the study with `rounding half-up` in place of the assumed rule.
-pub fn Study.with_half_up(self) -> Study {
-  claim every lines: Set<Int> {
-    every point: Point {
-      result.is_fit_by(lines, point) == (@is_fit_by(lines, point) and @rounds_half_up(point))
-    }
-  }
-
-  Study.new(@quantities.map(quantity => quantity.with_half_up()), copy @equations)
-}
-
-pub fn Quantity.with_half_up(self) -> Quantity {
-  claim result.figure == @figure
-  claim every x: Ratio {
-    if x.denominator > 0 {
-      result.limits.has(x) == (@limits.has(x) and @rounds_half_up(x))
-    }
-  }
-
-  figure = @figure else return copy self
-  if figure.printed.rule is not :assumed { return copy self }
-  range = Printed { ..figure.printed, rule: :stated(:half_up) }.interval()
-  Quantity { limits: @limits.intersection(range), figure }
-}
-
-// Returns the study with the figures on these lines turned into limits, and the rest dropped. That
-// saves working out their ranges for each question that's asked of it.
-pub fn Study.holding(self, lines: Set<Int>) -> Study {
-  claim result.has_no_figures() and result.quantities.size == @quantities.size
-  claim every point: Point { result.is_fit_by(lines, point) == @is_fit_by(lines, point) }
-
-  Study.new(
-    @quantities.map(quantity => Quantity { limits: quantity.range(lines) }),
-    copy @equations,
-  )
-}
-
-// Returns the study with one quantity's limits narrowed to the range.
-pub fn Study.narrowed(self, at: Size, range: Interval) -> Study {
-  require at < @quantities.size
-  claim every lines: Set<Int> {
-    every point: Point {
-      result.is_fit_by(lines, point) == (@is_fit_by(lines, point) and range.has(point.at(at)))
-    }
-  }
-
-  var quantities = copy @quantities
-  quantities[at].limits = quantities[at].limits.intersection(range)
-  Study.new(quantities, copy @equations)
-}
-
-// Whether the point would fit if each open limit were closed. Its denominator may be zero, and then
-// it stands for a direction that has no end. The figures are ignored.
-pub spec fn Study.extends_to(self, lines: Set<Int>, point: Point) -> Bool {
-  point.denominator >= 0
-    and (every at, quantity in @quantities { quantity.limits.touches(point.at(at)) })
-    and every equation in @equations {
-      if lines.has(equation.line) { equation.total(point) == 0 }
-    }
-}
-
-// Returns a study of directions. Values that are within this study's limits and satisfy its
-// equations still do when any amount of a direction is added to them.
-pub fn Study.directions(self) -> Study {
-  claim result.quantities.size == @quantities.size
-  claim every lines: Set<Int> {
-    every point: Point {
-      if result.is_fit_by(lines, point) { @extends_to(lines, Point { ..point, denominator: 0 }) }
-    }
-  }
-
-  quantities = @quantities.map(quantity => Quantity { limits: quantity.limits.directions() })
-  Study.new(quantities, copy @equations)
 }
 
 pub proof fn equals_are_allowed_alike(quantity: Quantity, lines: Set<Int>, a: Ratio, b: Ratio) {
