@@ -12,7 +12,6 @@ import ./fraction { Fraction }
 import ./parts { lists_users }
 import ./ratio
 import ./study { Point, Study, Term }
-import ./verdict { agrees_without }
 
 // Each step along a chain takes a level of the stack. A longer chain just takes another search.
 const max_depth = 1000
@@ -47,7 +46,7 @@ spec fn fit_all_but(study: Study, lines: Set<Int>, spared: Statement, values: Va
 pub data Conflict { study: read Study, users: [List<Size>], lines: read Set<Int> }
 
 pub spec fn Conflict.needs(self, needed: Set<Int>) -> Bool {
-  every line in needed { agrees_without(@study, @lines, line) }
+  every line in needed { @study.agrees_without(@lines, line) }
 }
 
 // Takes values that fit `others`, which are all of its lines but `dropped`. Adds that line, and

@@ -81,6 +81,13 @@ pub spec fn Study.agrees(self, lines: Set<Int>) -> Bool {
   any point: Point { @is_fit_by(lines, point) }
 }
 
+// Whether any choice from these lines agrees, so long as it leaves out `dropped`.
+pub spec fn Study.agrees_without(self, lines: Set<Int>, dropped: Int) -> Bool {
+  every rest: Set<Int> {
+    if lines.has_all(rest) and not rest.has(dropped) { @agrees(rest) }
+  }
+}
+
 // Whether the point would fit if each open limit were closed. Its denominator may be zero, and then
 // it stands for a direction that has no end. The figures are ignored.
 pub spec fn Study.extends_to(self, lines: Set<Int>, point: Point) -> Bool {

@@ -8,18 +8,11 @@ import ./study { Point, Study }
 
 pub type Verdict = consistent(Values) | conflict(lines: Set<Int>)
 
-// Whether any choice from these lines agrees, so long as it leaves out `dropped`.
-pub spec fn agrees_without(study: Study, lines: Set<Int>, dropped: Int) -> Bool {
-  every rest: Set<Int> {
-    if lines.has_all(rest) and not rest.has(dropped) { study.agrees(rest) }
-  }
-}
-
 // Whether these are statements that no values fit, and all of them are needed for that.
 pub spec fn is_minimal_conflict(study: Study, lines: Set<Int>) -> Bool {
   (every line in lines { study.has_statement_on(line) })
     and not study.agrees(lines)
-    and every dropped in lines { agrees_without(study, lines, dropped) }
+    and every dropped in lines { study.agrees_without(lines, dropped) }
 }
 
 // Whether the statements would agree if `rounding half-up` took the assumed rule's place.
@@ -87,14 +80,14 @@ pub fn judge(study: Study) -> Verdict {
 pub fn minimize(edit solver: Solver, study: Study, conflict: Set<Int>) -> Set<Int> {
   proved require not study.agrees(conflict)
   claim conflict.has_all(result) and not study.agrees(result)
-  claim every dropped in result { agrees_without(study, result, dropped) }
+  claim every dropped in result { study.agrees_without(result, dropped) }
 
   candidates = conflict.keys()
   users = parts.users_of_quantities(study)
   var kept = copy conflict, needed = Set<Int>()
   for at, line in candidates {
     invariant conflict.has_all(kept) and not study.agrees(kept)
-    invariant every dropped in needed { agrees_without(study, kept, dropped) }
+    invariant every dropped in needed { study.agrees_without(kept, dropped) }
     invariant every tried in candidates[..at] { needed.has(tried) or not kept.has(tried) }
 
     if needed.has(line) { continue }

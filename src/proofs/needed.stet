@@ -21,7 +21,7 @@ proof fn dropping_spares_one(
 
 proof fn spared_is_needed(whole: Study, lines: Set<Int>, spared: Statement, values: Values) {
   require fit_all_but(whole, lines, spared, values)
-  claim if spared.line_in(whole) is some(line) { agrees_without(whole, lines, line) }
+  claim if spared.line_in(whole) is some(line) { whole.agrees_without(lines, line) }
 
   prove every rest: Set<Int> {
     if lines.has_all(rest) and spared.line_in(whole) is some(line) and not rest.has(line) {
