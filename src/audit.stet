@@ -1,4 +1,6 @@
 // The verdict on a file, with the rules in NOTES.md stated about the file's own lines.
+part proofs/audit
+
 import ./correction
 import ./findings { Finding }
 import ./meaning { Steps, can_be_true }
@@ -109,9 +111,4 @@ pub fn find_all(paper: Paper, first: Set<Int>) -> List<Finding> {
   }
 
   found
-}
-
-proof fn conflict_is_the_files(paper: Paper, conflict: Set<Int>) {
-  require verdict.is_minimal_conflict(paper.study, conflict)
-  claim is_minimal_in_file(paper.lines, conflict)
 }

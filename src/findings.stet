@@ -1,4 +1,6 @@
 // Finds all that's wrong with a study, as minimal conflicts that share no statement.
+part proofs/findings
+
 import ./correction { Correction, corrections, offers }
 import ./meaning { Steps }
 import ./parts { Part, split }
@@ -182,17 +184,4 @@ fn explain(
   }
 
   finding
-}
-
-proof fn conflict_holds_in_whole(part: Part, whole: Study, lines: Set<Int>, rest: Set<Int>) {
-  require part.is_cut_from(whole), whole.agrees(rest)
-  require part.lines.has_all(lines), is_minimal_conflict(part.study, lines)
-  claim is_minimal_conflict(whole, lines)
-
-  parts.part_follows_whole(part, whole, lines, lines, 0, 0)
-  prove every fewer: Set<Int> {
-    if lines.has_all(fewer) and part.study.agrees(fewer) { whole.agrees(fewer) }
-  } by {
-    parts.whole_follows_part(part, whole, fewer, fewer, rest, 0, 0)
-  }
 }

@@ -1,4 +1,6 @@
 // Reads and writes numbers as text, exactly and at any length.
+part proofs/numeral
+
 import big { Integer }
 import system
 import ./divisors { divide_exactly, gcd }
@@ -110,8 +112,4 @@ fn places_needed(denominator: Integer) -> Size? {
 pub fn rounded(x: Fraction, places: Size) -> Numeral {
   digits = x.numerator.mul(power_of_ten(places)).div_rounded(x.denominator, :half_even)
   Numeral { digits: digits else panic("the denominator is zero"), places }
-}
-
-proof fn leading_zeros_add_nothing(count: Int, digits: [u8]) {
-  claim value_of_digits(repeated_byte('0', count) + digits, 10) == value_of_digits(digits, 10)
 }

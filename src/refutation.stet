@@ -1,4 +1,6 @@
 // Evidence that statements conflict, and the check that it has to pass before anyone is accused.
+part proofs/refutation
+
 import big { Integer }
 import ./interval { End, Interval }
 import ./study { Equation, Point, Study }
@@ -125,27 +127,4 @@ fn least_product(weight: Integer, range: Interval) -> End? {
 
   end = try if weight.sign() > 0 { range.low } else { range.high }
   End { at: weight.mul(end.at), is_open: end.is_open }
-}
-
-proof fn total_of_zeros(weights: [Integer], count: Int, point: Point) {
-  require every weight in weights { weight.value() == 0 }
-  claim weighted_total(weights, count, point) == 0
-}
-
-proof fn total_after_change(
-  before: [Integer],
-  after: [Integer],
-  at: Int,
-  count: Int,
-  point: Point,
-) {
-  require 0 <= at < before.size == after.size
-  require after == before.with_item_at(at, after[at]), count <= before.size
-  claim weighted_total(after, count, point)
-    == weighted_total(before, count, point)
-      + if at < count {
-        (after[at].value() - before[at].value()) * point.numerator(at)
-      } else {
-        0
-      }
 }

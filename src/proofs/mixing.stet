@@ -1,7 +1,7 @@
 // Proves that the values that fit a study have no gaps: any mix of two points that fit does too.
-import ./interval { Interval, Way }
-import ./ratio { Ratio }
-import ./study { Point, Study, Term }
+import ../interval { Interval, Way }
+import ../ratio { Ratio }
+import ../study { Point, Study, Term }
 
 // Whether some point that fits gives this quantity exactly this many ticks.
 pub spec fn reaches(study: Study, lines: Set<Int>, at: Int, ticks: Int) -> Bool {
