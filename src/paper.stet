@@ -1,4 +1,6 @@
 // Turns the lines of a file into a study, and keeps the names and words that a report needs.
+part proofs/paper
+
 import ./fit { Values }
 import ./meaning { Steps, World }
 import ./numeral { power_of_ten }
@@ -151,12 +153,6 @@ spec fn relationships_on(number: Int, lines: [Line]) -> Int {
   lines.count(line => line.number == number and line.entry is :relationship(_))
 }
 
-proof fn statements_on_a_line(number: Int, lines: [Line]) {
-  spec count = figures_on(number, lines) + relationships_on(number, lines)
-  claim count <= lines.count(line => line.number == number)
-  claim (count > 0) == meaning.has_statement_on(number, lines)
-}
-
 spec fn all_hold(equations: [Equation], kept: Set<Int>, point: Point) -> Bool {
   every equation in equations {
     if kept.has(equation.line) { equation.total(point) == 0 }
@@ -185,62 +181,6 @@ spec fn prints_first(count: Int, lines: [Line], known: Symbols) -> Bool {
         }
       }
     }
-  }
-}
-
-proof fn figures_reprint_alike(built: Study, lines: [Line], known: Symbols) {
-  require built.quantities == known.quantities, prints_first(lines.size, lines, known)
-  require every kept: Set<Int> {
-    every world: World {
-      if world.fits(lines, kept) { built.is_fit_by(kept, known.point_for(world)) }
-    }
-  }
-
-  require every kept: Set<Int> {
-    every point: Point {
-      if built.is_fit_by(kept, point) {
-        symbols.world_at(point, known.labels, known.ticks).fits(lines, kept)
-      }
-    }
-  }
-
-  claim reprints_alike(built, lines)
-
-  prove every others: Set<Int> {
-    every number: Int {
-      every steps: Steps {
-        every world: World {
-          if world.fits(lines, others)
-              and world.would_print_first(lines.size, lines, number, steps.count) {
-            built.agrees_if_printed(others, number, steps.count)
-          }
-        }
-      }
-    }
-  } by {
-    symbols.world_has_a_point(known, world)
-    symbols.pairs_print_alike(known, world, known.point_for(world), number, steps.count)
-  }
-
-  prove every others: Set<Int> {
-    every number: Int {
-      every steps: Steps {
-        every point: Point {
-          if built.is_fit_by(others, point) and built.would_print(point, number, steps.count) {
-            meaning.can_be_true_if_printed(lines, others, number, steps.count)
-          }
-        }
-      }
-    }
-  } by {
-    symbols.point_has_a_world(known, others, point)
-    symbols.pairs_print_alike(
-      known,
-      symbols.world_at(point, known.labels, known.ticks),
-      point,
-      number,
-      steps.count,
-    )
   }
 }
 
