@@ -88,51 +88,12 @@ pub fn read(source: Str) -> Paper {
   var known = declare_names(lines)
   add_numbers(edit known, lines)
   Related { equations, mentions } = relate(lines, known)
-  prove every number: Int {
-    study.figures_on(number, known.quantities) + study.equations_on(number, equations) <= 1
-  } by {
-    statements_on_a_line(number, lines)
-  }
-
+  proof no_line_is_shared(lines, known, equations)
   spec symbol_table = known
   built = Study.new(known.quantities, equations)
-  prove every number: Int {
-    built.has_statement_on(number) == meaning.has_statement_on(number, lines)
-  }
-
-  // Values in the file's units can be counted in ticks, and then they fit the study.
-  prove every kept: Set<Int> {
-    every world: World {
-      if world.fits(lines, kept) { built.is_fit_by(kept, symbol_table.point_for(world)) }
-    }
-  } by {
-    symbols.world_has_a_point(symbol_table, world)
-    symbols.pairs_are_allowed_alike(symbol_table, kept, world, symbol_table.point_for(world))
-  }
-
-  // The same holds the other way round.
-  prove every kept: Set<Int> {
-    every point: Point {
-      if built.is_fit_by(kept, point) {
-        symbols.world_at(point, symbol_table.labels, symbol_table.ticks).fits(lines, kept)
-      }
-    }
-  } by {
-    symbols.point_has_a_world(symbol_table, kept, point)
-    symbols.pairs_are_allowed_alike(
-      symbol_table,
-      kept,
-      symbols.world_at(point, symbol_table.labels, symbol_table.ticks),
-      point,
-    )
-  }
-
-  prove every number: Int {
-    built.has_figure_on(number) == meaning.has_figure_on(number, lines)
-  }
-
-  prove prints_first(lines.size, lines, symbol_table)
-  prove reprints_alike(built, lines) by { figures_reprint_alike(built, lines, symbol_table) }
+  proof has_the_same_statements(built, lines)
+  proof fits_the_same_values(built, lines, symbol_table)
+  proof figures_reprint_alike(built, lines, symbol_table)
 
   Paper {
     lines: proof_only(lines),
