@@ -163,25 +163,6 @@ fn explain(
 
   kept = part.lines.filter(line => rest.has(line) or conflict.has(line))
   finding = Finding { conflict, corrections: corrections(edit solver, part.study, conflict, kept) }
-  prove every line in conflict { whole.has_figure_on(line) == part.study.has_figure_on(line) } by {
-    parts.has_same_statement(part, whole, line)
-  }
-
-  prove every line in conflict {
-    every others: Set<Int> {
-      every inner: Set<Int> {
-        every steps: Steps {
-          if finding.keeps(others, rest, line) and correction.leaves_out(inner, kept, line) {
-            whole.agrees_if_printed(others, line, steps.count)
-              == part.study.agrees_if_printed(inner, line, steps.count)
-          }
-        }
-      }
-    }
-  } by {
-    parts.part_follows_whole(part, whole, others, inner, line, steps.count)
-    parts.whole_follows_part(part, whole, others, inner, rest, line, steps.count)
-  }
-
+  proof reprints_as_in_whole(part, whole, finding, rest, kept)
   finding
 }

@@ -38,24 +38,7 @@ pub fn equation_for(relationship: Relationship, line: Int, symbols: Symbols) -> 
 
       at = symbols.quantity(line, overall, unit)
       equation = average(line, at, groups)
-      prove every world: World {
-        every point: Point {
-          if symbols.pairs(world, point) and symbols.has_sizes_of(world) {
-            (equation.total(point) == 0) == world.satisfies(relationship)
-          }
-        }
-      } by {
-        products_compare(
-          world.of(overall),
-          point.numerator(at),
-          world.everyone(subgroups, subgroups.size),
-          groups.sum(group => group.size.value()),
-          world.weighted(subgroups, subgroups.size),
-          groups.sum(group => group.size.value() * point.numerator(group.rate)),
-          symbols.scale(point),
-        )
-      }
-
+      proof says_the_average(equation, overall, at, subgroups, groups, symbols)
       equation
     }
     :portion(part, rate, size) => {
@@ -63,32 +46,7 @@ pub fn equation_for(relationship: Relationship, line: Int, symbols: Symbols) -> 
       rate_at = symbols.quantity(line, rate, :percentage)
       count = symbols.size(line, size)
       equation = portion(line, part_at, rate_at, count)
-      prove every world: World {
-        every point: Point {
-          if symbols.pairs(world, point) and symbols.has_sizes_of(world) {
-            (equation.total(point) == 0) == world.satisfies(relationship)
-          }
-        }
-      } by {
-        spec scale = symbols.scale(point)
-        ratio.numerator_scales(
-          world.of(rate),
-          point.numerator(rate_at),
-          world.of(size),
-          count.value(),
-          scale,
-        )
-        products_compare(
-          world.of(part),
-          point.numerator(part_at),
-          Ratio.whole(100),
-          100,
-          world.of(rate).times(world.of(size)),
-          count.value() * point.numerator(rate_at),
-          scale,
-        )
-      }
-
+      proof says_the_portion(equation, part, part_at, rate, rate_at, size, count, symbols)
       equation
     }
   }
@@ -98,60 +56,37 @@ spec fn total_of(terms: [Term], point: Point) -> Int {
   terms.sum(term => term.weight.value() * point.numerator(term.quantity))
 }
 
-// `side` is 1 for the left of a sum's `=`, and -1 for the right.
-fn terms_for(addends: [Addend], side: Int, unit: Unit, line: Int, symbols: Symbols) -> List<Term> {
-  require side == 1 or side == -1
-  claim if succeeds {
-    every world: World {
-      every point: Point {
-        if symbols.pairs(world, point) {
-          world.total(addends, addends.size)
-            .is_quotient(side * total_of(result, point), symbols.scale(point))
-        }
+// Whether the terms have the value of the first `count` addends, apart from the side's sign.
+spec fn terms_match(
+  terms: [Term],
+  addends: [Addend],
+  count: Int,
+  side: Int,
+  symbols: Symbols,
+) -> Bool {
+  every world: World {
+    every point: Point {
+      if symbols.pairs(world, point) {
+        world.total(addends, count).is_quotient(side * total_of(terms, point), symbols.scale(point))
       }
     }
   }
+}
+
+// `side` is 1 for the left of a sum's `=`, and -1 for the right.
+fn terms_for(addends: [Addend], side: Int, unit: Unit, line: Int, symbols: Symbols) -> List<Term> {
+  require side == 1 or side == -1
+  claim if succeeds { terms_match(result, addends, addends.size, side, symbols) }
 
   var terms = List<Term>()
   for at, addend in addends {
-    // The terms so far have the value of the addends so far, apart from the side's sign.
-    invariant every world: World {
-      every point: Point {
-        if symbols.pairs(world, point) {
-          world.total(addends, at).is_quotient(side * total_of(terms, point), symbols.scale(point))
-        }
-      }
-    }
+    invariant terms_match(terms, addends, at, side, symbols)
 
     quantity = symbols.quantity(line, addend.operand, unit)
     weight = Integer.from_int(if addend.is_subtracted { -side } else { side })
-    spec before = terms
-    terms.push(Term { weight, quantity })
-    prove every world: World {
-      every point: Point {
-        if symbols.pairs(world, point) {
-          world.total(addends, at + 1)
-            .is_quotient(side * total_of(terms, point), symbols.scale(point))
-        }
-      }
-    } by {
-      spec value = world.of(addend.operand)
-      spec signed = if addend.is_subtracted { value.negated() } else { value }
-      spec change = if addend.is_subtracted {
-        -point.numerator(quantity)
-      } else {
-        point.numerator(quantity)
-      }
-
-      prove side * total_of(terms, point) == side * total_of(before, point) + change
-      ratio.numerators_add(
-        world.total(addends, at),
-        side * total_of(before, point),
-        signed,
-        change,
-        symbols.scale(point),
-      )
-    }
+    term = Term { weight, quantity }
+    proof one_more_term(terms, term, addends, at, side, symbols)
+    terms.push(term)
   }
 
   terms

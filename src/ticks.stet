@@ -138,25 +138,7 @@ fn Ticks.printed(self, line: Int, rounded: Rounded, rule: Rule) -> Printed {
       rule,
     }
 
-    prove every x: Ratio {
-      if x.denominator > 0 {
-        printed.is_rounding_of(@count(x)) == meaning.rounds_to(x, rounded, rule)
-      }
-    } by {
-      ticks_round_alike(self, x, rounded, printed)
-    }
-
-    prove every other: Steps {
-      every x: Ratio {
-        if x.denominator > 0 {
-          printed.would_print(@count(x), other.count)
-            == meaning.rounds_to_steps(x, rounded, rule, other.count)
-        }
-      }
-    } by {
-      ticks_print_alike(self, x, rounded, printed, other.count)
-    }
-
+    proof stands_for_the_figure(self, rounded, printed)
     return printed
   }
 

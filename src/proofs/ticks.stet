@@ -1,6 +1,32 @@
 // Proves that counting in ticks doesn't change what a figure or a number allows.
 part of ticks
 
+proof fn stands_for_the_figure(ticks: Ticks, rounded: Rounded, printed: Printed) {
+  spec step = 2 * printed.half_step.value()
+
+  require ticks.count(meaning.step_size(rounded)).equals(Ratio.whole(step))
+  require ticks.count(rounded.value.value()).equals(Ratio.whole(printed.steps.value() * step))
+
+  claim every x: Ratio {
+    if x.denominator > 0 {
+      printed.is_rounding_of(ticks.count(x)) == meaning.rounds_to(x, rounded, printed.rule)
+    }
+  } by {
+    ticks_round_alike(ticks, x, rounded, printed)
+  }
+
+  claim every steps: Steps {
+    every x: Ratio {
+      if x.denominator > 0 {
+        printed.would_print(ticks.count(x), steps.count)
+          == meaning.rounds_to_steps(x, rounded, printed.rule, steps.count)
+      }
+    }
+  } by {
+    ticks_print_alike(ticks, x, rounded, printed, steps.count)
+  }
+}
+
 proof fn ticks_round_alike(ticks: Ticks, x: Ratio, rounded: Rounded, printed: Printed) {
   spec step = 2 * printed.half_step.value()
   spec size = meaning.step_size(rounded)
