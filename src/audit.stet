@@ -26,21 +26,9 @@ pub fn examine(paper: Paper) -> Verdict {
     every kept: Set<Int> { paper.world_of(values).fits(paper.lines, kept) }
   }
 
-  // A conflict is made of the file's statements, and no values make them all true.
-  claim if result is :conflict(lines) {
-    (every line in lines { meaning.has_statement_on(line, paper.lines) })
-      and not can_be_true(paper.lines, lines)
-  }
+  claim if result is :conflict(lines) { is_minimal_in_file(paper.lines, lines) }
 
-  // Without any one of them, the others can all be true.
-  claim if result is :conflict(lines) {
-    every dropped in lines {
-      every rest: Set<Int> {
-        if lines.has_all(rest) and not rest.has(dropped) { can_be_true(paper.lines, rest) }
-      }
-    }
-  }
-
+  // The report's warning about ties relies on this.
   claim if result is :consistent(values) { verdict.is_fair_offer(paper.study, values) }
 
   verdict.judge(paper.study)

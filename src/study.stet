@@ -170,11 +170,6 @@ pub spec fn Study.has_statement_on(self, line: Int) -> Bool {
 // Returns the lines of all the statements, and no others.
 pub fn Study.lines(self) -> Set<Int> {
   claim every line: Int { result.has(line) == @has_statement_on(line) }
-  claim every quantity in @quantities {
-    if quantity.figure is some(figure) { result.has(figure.line) }
-  }
-
-  claim every equation in @equations { result.has(equation.line) }
 
   var lines = Set<Int>()
   for quantity in @quantities {

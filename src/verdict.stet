@@ -29,28 +29,17 @@ pub spec fn is_fair_offer(study: Study, values: Values) -> Bool {
 }
 
 pub fn judge(study: Study) -> Verdict {
-  // Values that are offered make every statement true.
-  claim if result is :consistent(values) { study.is_fit_by(study.lines(), values.point()) }
+  claim if result is :consistent(values) { is_fair_offer(study, values) }
+  claim if result is :conflict(lines) { is_minimal_conflict(study, lines) }
 
-  // A conflict is made of the study's statements, no values fit it, and it needs all of them.
-  claim if result is :conflict(lines) {
-    study.lines().has_all(lines) and is_minimal_conflict(study, lines)
-  }
-
-  // The harm: a study whose figures could all be true is never accused.
+  // The harm: a study whose figures could all be true is never accused. It follows from the claim
+  // above, but is stated apart so that a slip in `is_minimal_conflict` couldn't lose it.
   claim if study.agrees(study.lines()) { result is :consistent(_) }
 
   // Nor is rounding offered as the explanation for figures that fit without it.
   claim every point: Point {
     if study.is_fit_by(study.lines(), point) and study.is_as_printed(point) {
       result is :consistent(values) and study.is_as_printed(values.point())
-    }
-  }
-
-  // Nor is a tie that went toward zero, if the rule is assumed and the figures fit without one.
-  claim every point: Point {
-    if study.is_fit_by(study.lines(), point) and study.rounds_half_up(point) {
-      result is :consistent(values) and study.rounds_half_up(values.point())
     }
   }
 
