@@ -3,10 +3,11 @@
 checks each report by reference.py."""
 import os
 import random
-import time
 from fractions import Fraction
 
-from reference import Study, agree, check_dropping, check_values, read_conflict, run
+from checks import check_large_conflict, check_report
+from harness import timed
+from reference import Study
 
 rng = random.Random(1)
 
@@ -82,20 +83,6 @@ def survey(answer_count, breakdowns, places, slip):
     return lines
 
 
-def check_conflict(study, report):
-    lines, named_kinds = read_conflict(study, report)
-    assert not agree(named_kinds, [study.statements[line] for line in lines]), "it isn't a conflict"
-
-    # The model's solver is too slow to run for each line. So the program is asked for values that
-    # fit the other lines, and the model checks those. slow/large.sh tries every line of the longest
-    # conflicts too.
-    tried = lines
-    if len(lines) > 100 and "EVERY_LINE" not in os.environ:
-        tried = lines[:3] + random.Random(2).sample(lines[3:-3], 30) + lines[-3:]
-    for dropped in tried:
-        check_dropping(study, lines, dropped)
-
-
 scale = int(os.environ.get("SCALE", 1))
 studies = {
     "a long sum": lambda slip: long_sum(1000 * scale, 10 * slip * scale),
@@ -112,9 +99,4 @@ runs.append(("many tables, with no rounding line", [], studies["many tables"]))
 for name, heading, make in runs:
     for slip in [0, 1]:
         study = Study("\n".join(heading + make(slip)))
-        start = time.monotonic()
-        result = run(study.source)
-        seconds = time.monotonic() - start
-        print(f"{name}, {len(study.texts)} lines, {seconds:.2f} s: {result.stdout[:32]}", flush=True)
-        assert result.returncode == slip, result.stderr
-        [check_values, check_conflict][slip](study, result.stdout)
+        check_report(study, timed(name, study), check_large_conflict, exit_codes=[slip])

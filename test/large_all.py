@@ -3,10 +3,10 @@
 each question. It times them, and checks the reports by reference.py."""
 import os
 import random
-import time
 from fractions import Fraction
 
-from reference import Figure, Study, agree, check_offer, read_findings, run
+from harness import run, timed
+from reference import Figure, Study, agree, check_offer, read_findings
 
 rng = random.Random(1)
 PEOPLE = 50000
@@ -61,12 +61,9 @@ def check(name, question_count, answer_count, group_counts, places, slip, states
         questions.append(set(range(start, len(lines) + 1)))
 
     study = Study("\n".join(lines))
-    start = time.monotonic()
-    result = run(study.source, "--all")
-    seconds = time.monotonic() - start
-    print(f"{name}, {len(lines)} lines, {seconds:.2f} s: {result.stdout.splitlines()[-1:]}", flush=True)
+    result = timed(name, study, "--all", limit=10)
     assert result.returncode == 1, result.stderr
-    assert len(lines) >= 7000 and seconds < 10
+    assert len(lines) >= 7000
 
     findings = read_findings(study, result.stdout, run(study.source).stdout)
     accused = {line for it in findings for line in it.lines}

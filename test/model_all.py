@@ -5,8 +5,10 @@ import os
 import random
 from collections import Counter
 
-from model import Draft, agree_by_both, check_is_minimal_conflict
-from reference import RULES, Figure, Study, check_offer, read_findings, run
+from checks import agree_by_both, check_is_minimal_conflict
+from drafts import Draft
+from harness import run, shown_on_failure
+from reference import RULES, Figure, Study, check_offer, read_findings
 
 seen = Counter()
 
@@ -63,16 +65,13 @@ count = int(os.environ.get("STUDIES", 1000))
 for seed in range(count + count // 2):
     study = Study("\n".join([mixed, ledger][seed % 2](random.Random(seed), states_rules=seed < count)))
     plain, result = run(study.source), run(study.source, "--all")
-    try:
+    with shown_on_failure(seed, study, result):
         assert result.returncode == plain.returncode in [0, 1]
         if result.returncode == 0:
             assert result.stdout == plain.stdout
         else:
             check_findings(study, result.stdout, plain.stdout)
             assert run(study.source, "--all").stdout == result.stdout, "the report varies"
-    except Exception:
-        print(f"seed {seed}:\n{study.source}\n\n{result.stdout}{result.stderr}")
-        raise
 
 print(", ".join(f"{times} {what}" for what, times in seen.items()))
 assert len(seen) == 6 and min(seen.values()) >= 10

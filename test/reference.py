@@ -1,9 +1,7 @@
 """Reads a study and the program's report on it, and checks every line of that report. It shares
 nothing with the program: it uses Python's fractions and its decimal rounding, and a solver of
 its own."""
-import os
 import re
-import subprocess
 from collections import Counter, namedtuple
 from decimal import Decimal, getcontext
 from fractions import Fraction
@@ -193,12 +191,6 @@ def agree(kinds, statements):
             rows[entering] = solved
 
 
-def run(source, *options):
-    return subprocess.run(
-        [os.environ["PROGRAM"], *options], input=source, capture_output=True, text=True, timeout=120
-    )
-
-
 def check_values(study, report):
     """Checks a report that says that the study is consistent."""
     heading, blank, columns, *rows = report.removesuffix(TIE_WARNING).splitlines()
@@ -240,22 +232,6 @@ def check_values(study, report):
             assert half_up.is_fit_by(values), "a tie went toward zero, with no warning"
     else:
         assert not is_warned, "there's a warning, but no rule is assumed"
-
-
-def check_dropping(study, conflict, dropped):
-    """Keeps only the rest of a conflict, by editing the study in the way that the README says. The
-    program then has to find values that fit."""
-    kept, texts = set(conflict) - {dropped}, []
-    for line, text in study.texts.items():
-        if line in kept or line not in study.statements:
-            texts.append(text)
-        elif isinstance(study.statements[line], Figure):
-            texts.append(re.sub(r"= \S+", "= ?", text))
-
-    rest = Study("\n".join(texts))
-    result = run(rest.source)
-    assert result.returncode == 0, f"without line {dropped}: {result.stdout}{result.stderr}"
-    check_values(rest, result.stdout)
 
 
 def read_range(text, name, unit):
