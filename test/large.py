@@ -8,20 +8,16 @@ from fractions import Fraction
 from checks import check_large_conflict, check_report
 from harness import timed
 from reference import Study
+from tables import percent, question
 
 rng = random.Random(1)
-
-
-def percent(name, x, places=2):
-    whole, rest = divmod(int(x * 10**places + Fraction(1, 2)), 10**places)
-    return f"percent {name} = {whole}.{rest:0{places}}%" if places else f"percent {name} = {whole}%"
 
 
 def long_sum(count, slip):
     """Shares of one whole. A conflict needs nearly all of them."""
     people = [rng.randint(500, 1500) for _ in range(count)]
     everyone = sum(people)
-    lines = [percent(f"s{i}", Fraction((100 - slip) * n, everyone)) for i, n in enumerate(people)]
+    lines = [percent(f"s{i}", Fraction((100 - slip) * n, everyone), 2) for i, n in enumerate(people)]
     return lines + [" + ".join(f"s{i}" for i in range(count)) + " = 100%"]
 
 
@@ -34,11 +30,11 @@ def table(prefix, row_count, column_count, slip):
     for r in rows:
         names = [f"{prefix}_{r}_{c}" for c in columns]
         lines.append(f"size {prefix}_n{r} = {sizes[r]}")
-        lines += [percent(names[c], Fraction(100 * people[r][c], sizes[r])) for c in columns]
+        lines += [percent(names[c], Fraction(100 * people[r][c], sizes[r]), 2) for c in columns]
         lines.append(" + ".join(names) + " = 100%")
     for c in columns:
         overall = Fraction(100 * sum(row[c] for row in people), sum(sizes))
-        lines.append(percent(f"{prefix}_all{c}", overall + (slip if c == columns[-1] else 0)))
+        lines.append(percent(f"{prefix}_all{c}", overall + (slip if c == columns[-1] else 0), 2))
         groups = ", ".join(f"{prefix}_{r}_{c} by {prefix}_n{r}" for r in rows)
         lines.append(f"{prefix}_all{c} = average({groups})")
     return lines + [" + ".join(f"{prefix}_all{c}" for c in columns) + " = 100%"]
@@ -56,43 +52,16 @@ def chain(count, slip):
     return lines + [f"t{count} = {10 * count + count // 4 + slip * count}"]
 
 
-def survey(answer_count, breakdowns, places, slip):
-    """The same people are broken down in several ways, so each overall rate is several averages."""
-    answers = range(answer_count)
-    people = rng.choices(answers, [rng.randint(3, 9) for _ in answers], k=5000)
-
-    def shares(prefix, members, moved):
-        rates = [Fraction(100 * members.count(a), len(members)) for a in answers]
-        rates[0], rates[1] = rates[0] + moved, rates[1] - moved
-        names = [f"{prefix}_{a}" for a in answers]
-        return [percent(*it, places) for it in zip(names, rates)] + [" + ".join(names) + " = 100%"]
-
-    lines = shares("all", people, 0)
-    for b, group_count in enumerate(breakdowns):
-        groups = range(group_count)
-        group_of = rng.choices(groups, [rng.randint(2, 9) for _ in groups], k=len(people))
-        for g in groups:
-            members = [answer for answer, group in zip(people, group_of) if group == g]
-            lines.append(f"size n{b}_{g} = {len(members)}")
-
-            # Each row still adds up, so only the averages can show the slip.
-            lines += shares(f"r{b}_{g}", members, slip * (b == len(breakdowns) - 1))
-        for a in answers:
-            listed = ", ".join(f"r{b}_{g}_{a} by n{b}_{g}" for g in groups)
-            lines.append(f"all_{a} = average({listed})")
-    return lines
-
-
 scale = int(os.environ.get("SCALE", 1))
 studies = {
     "a long sum": lambda slip: long_sum(1000 * scale, 10 * slip * scale),
     "a wide table": lambda slip: table("t", 40 * scale, 25 * scale, Fraction(slip, 50)),
     "many tables": lambda slip: many_tables(400 * scale, slip),
     "a long chain": lambda slip: chain(300 * scale, slip),
-    "a survey by sex, age and region": lambda slip: survey(5, [2, 6, 12], 0, 2 * slip),
-    "a survey with 12 breakdowns": lambda slip: survey(
-        10 * scale, [2, 6, 12, 5, 4, 3, 8, 7, 9, 4, 3, 10], 1, Fraction(slip, 5)
+    "a survey by sex, age and region": lambda slip: question(
+        5, seed=1, breakdowns=[2, 6, 12], places=0, slip=2 * slip
     ),
+    "a survey with 12 breakdowns": lambda slip: question(10 * scale, seed=1, slip=Fraction(slip, 5)),
 }
 runs = [(name, ["rounding half-up"], make) for name, make in studies.items()]
 runs.append(("many tables, with no rounding line", [], studies["many tables"]))

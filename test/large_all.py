@@ -7,14 +7,10 @@ from fractions import Fraction
 
 from harness import run, timed
 from reference import Figure, Study, agree, check_offer, read_findings
+from tables import percent
 
 rng = random.Random(1)
 PEOPLE = 50000
-
-
-def percent(name, x, places):
-    whole, rest = divmod(int(x * 10**places + Fraction(1, 2)), 10**places)
-    return f"percent {name} = {whole}.{rest:0{places}}%"
 
 
 def breakdown(count):
@@ -22,8 +18,9 @@ def breakdown(count):
     return [end - start for start, end in zip(cuts, cuts[1:])]
 
 
-def question(q, answer_count, breakdowns, places, slip):
-    """Has overall rates, and rates for each group. One rate is misprinted by `slip`."""
+def misprinted_question(q, answer_count, breakdowns, places, slip):
+    """Has overall rates, and rates for each group. One rate is misprinted by `slip`. Unlike
+    tables.question, it draws rates and not people, so that many questions can share their sizes."""
     answers, weights = range(answer_count), [rng.randint(20, 40) for _ in range(answer_count)]
     overall = [Fraction(100 * weight, sum(weights) + 30 * (answer_count == 1)) for weight in weights]
     rows, averages = {f"q{q}_all": overall}, []
@@ -57,7 +54,7 @@ def check(name, question_count, answer_count, group_counts, places, slip, states
     questions = []
     for q in range(question_count):
         start = len(lines) + 1
-        lines += question(q, answer_count, breakdowns, places, slip)
+        lines += misprinted_question(q, answer_count, breakdowns, places, slip)
         questions.append(set(range(start, len(lines) + 1)))
 
     study = Study("\n".join(lines))

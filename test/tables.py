@@ -7,9 +7,12 @@ from fractions import Fraction
 
 from reference import rounded
 
+TWELVE_BREAKDOWNS = [2, 6, 12, 5, 4, 3, 8, 7, 9, 4, 3, 10]
 
-def rate(part, whole, rule):
-    return f"{rounded(Fraction(100 * part, whole), Decimal('0.1'), rule)}%"
+
+def percent(name, x, places, rule="half-up"):
+    """The line for a share whose true value is `x` percent."""
+    return f"percent {name} = {rounded(x, Decimal(10) ** -places, rule):f}%"
 
 
 def totals(shape, seed, rule="half-up", unit=1):
@@ -31,16 +34,19 @@ def totals(shape, seed, rule="half-up", unit=1):
     return lines
 
 
-def question(answer_count, seed, rule="half-up"):
-    """One survey question, with 12 breakdowns of the same people."""
+def question(answer_count, seed, rule="half-up", breakdowns=TWELVE_BREAKDOWNS, places=1, slip=0):
+    """One survey question. The same people are broken down in several ways, so each overall rate is
+    several averages. In the last breakdown, `slip` points move from the second answer to the first.
+    Each row still adds up, so only the averages can show that."""
     rng, answers, lines = random.Random(seed), range(answer_count), []
-    breakdowns = [2, 6, 12, 5, 4, 3, 8, 7, 9, 4, 3, 10]
 
     def draw(count, low):
         return rng.choices(range(count), [rng.randint(low, 9) for _ in range(count)], k=5003)
 
-    def row(name, people):
-        lines.extend(f"percent {name}_{a} = {rate(people.count(a), len(people), rule)}" for a in answers)
+    def row(name, people, moved=0):
+        rates = [Fraction(100 * people.count(a), len(people)) for a in answers]
+        rates[0], rates[1] = rates[0] + moved, rates[1] - moved
+        lines.extend(percent(f"{name}_{a}", rates[a], places, rule) for a in answers)
         lines.append(" + ".join(f"{name}_{a}" for a in answers) + " = 100%")
 
     groups, given = [draw(count, 2) for count in breakdowns], draw(answer_count, 3)
@@ -48,7 +54,8 @@ def question(answer_count, seed, rule="half-up"):
     for b, count in enumerate(breakdowns):
         for g in range(count):
             lines.append(f"size n{b}_{g} = {groups[b].count(g)}")
-            row(f"r{b}_{g}", [a for a, group in zip(given, groups[b]) if group == g])
+            members = [a for a, group in zip(given, groups[b]) if group == g]
+            row(f"r{b}_{g}", members, slip if b == len(breakdowns) - 1 else 0)
         for a in answers:
             listed = ", ".join(f"r{b}_{g}_{a} by n{b}_{g}" for g in range(count))
             lines.append(f"all_{a} = average({listed})")
@@ -61,9 +68,10 @@ def counties(count, seed, rule="half-up"):
     for i in range(count):
         n = rng.randint(2000, 200000)
         cases = rng.randint(n // 20, n // 4)
-        lines += [f"size n{i} = {n}", f"percent r{i} = {rate(cases, n, rule)}", f"{cases} = r{i} of n{i}"]
+        rate = percent(f"r{i}", Fraction(100 * cases, n), 1, rule)
+        lines += [f"size n{i} = {n}", rate, f"{cases} = r{i} of n{i}"]
         rows.append((cases, n))
-    lines.append(f"percent all = {rate(*map(sum, zip(*rows)), rule)}")
+    lines.append(percent("all", 100 * Fraction(*map(sum, zip(*rows))), 1, rule))
     return lines + [f"all = average({', '.join(f'r{i} by n{i}' for i in range(count))})"]
 
 
