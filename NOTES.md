@@ -22,11 +22,9 @@
 - A subgroup may be empty, but an average whose subgroups are all empty is refused.
 
 **Verdicts**
-- Sizes and limits are taken as given, so a conflict can't drop one. They hold even when a figure's printed value is dropped.
 - Limits apply to the unrounded value. So a `percent` that's printed as 0% isn't below zero, and under `rounding ceiling`, one with `step 30%` may be offered the correction 120%.
 - A `percent` or a `total` that no value within its limits rounds to is a conflict by itself, and not a mistake in the file.
 - With no `rounding` line, each figure's tie may have gone its own way, whichever way the others went.
-- A plain run reports one conflict. It's minimal, but it needn't be the smallest.
 - The same file always gives the same report. But where several sets of values fit, or there are several minimal conflicts, another version of the program may report another.
 
 **Reports**
@@ -35,8 +33,7 @@
 - The note on exact numbers goes by a percentage's value, so 100.00% gets none, while 0% and -100% do. A plain 100.0 gets one.
 - A correction is written with the figure's decimal places, or its step's if that was written with more. Zero has no minus sign.
 
-**Size and time**
-- There's no limit on a study's size.
+**Time**
 - With `--all`, a survey of 7,000 lines, with 40 questions that share only their sizes and a misprint in each, takes under 10 seconds.
 - These take under 10 seconds, with or without a `rounding` line: a 2x4x5x6 or 2x18x20 table of totals with its subtotals, even with a misprinted cell, and a survey question with 30 answers and 12 breakdowns.
 - These take under 30: a 10x10x10 table, `--all` on a 2x4x5x6 table with a misprinted cell, and a plain run on a wrong national rate over 3,143 counties that each have a count and a rate.
