@@ -80,6 +80,7 @@ fn terms_for(addends: [Addend], side: Int, unit: Unit, line: Int, symbols: Symbo
 
   var terms = List<Term>()
   for at, addend in addends {
+    // The terms so far have the value of the addends so far.
     invariant terms_match(terms, addends, at, side, symbols)
 
     quantity = symbols.quantity(line, addend.operand, unit)

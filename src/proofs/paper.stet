@@ -29,8 +29,6 @@ proof fn has_the_same_statements(built: Study, lines: [Line]) {
   require counts_match(built.quantities, built.equations, lines)
   claim every number: Int {
     built.has_statement_on(number) == meaning.has_statement_on(number, lines)
-  } by {
-    statements_on_a_line(number, lines)
   }
 
   claim every number: Int {
@@ -49,6 +47,8 @@ proof fn fits_the_same_values(built: Study, lines: [Line], known: Symbols) {
     }
   } by {
     symbols.world_has_a_point(known, world)
+
+    // The point has the world's values, so each is within its range.
     symbols.pairs_are_allowed_alike(known, kept, world, known.point_for(world))
   }
 

@@ -124,7 +124,6 @@ proof fn one_more_term(
       point.numerator(term.quantity)
     }
 
-    prove side * total_of(terms + [term], point) == side * total_of(terms, point) + change
     ratio.numerators_add(
       world.total(addends, at),
       side * total_of(terms, point),
