@@ -5,8 +5,11 @@ import random
 import re
 
 from fourier_motzkin import agree_by_elimination
-from harness import run
+from harness import run, timed
 from reference import Figure, Study, agree, check_values, read_conflict
+
+# The exit codes that a run may have.
+CONSISTENT, CONFLICT, EITHER = [0], [1], [0, 1]
 
 
 def agree_by_both(kinds, statements):
@@ -43,7 +46,13 @@ def check_dropping(study, conflict, dropped):
     check_values(rest, result.stdout)
 
 
-def check_report(study, result, check_conflict, exit_codes=(0, 1)):
+def check_in_time(name, lines, limit, exit_codes):
+    """Runs one of the largest studies, which has to take under `limit` seconds."""
+    study = Study("\n".join(lines))
+    check_report(study, timed(name, study, limit=limit), spot_check_conflict, exit_codes)
+
+
+def check_report(study, result, check_conflict, exit_codes=EITHER):
     """Values are always checked in full, and a conflict by one of the functions below."""
     assert result.returncode in exit_codes, f"exit code {result.returncode}: {result.stderr}"
     if result.returncode == 0:

@@ -8,7 +8,7 @@ from fractions import Fraction
 from checks import check_large_conflict, check_report
 from harness import timed
 from reference import Study
-from tables import percent, question
+from tables import HALF_UP, percent, question
 
 rng = random.Random(1)
 
@@ -63,7 +63,7 @@ studies = {
     ),
     "a survey with 12 breakdowns": lambda slip: question(10 * scale, seed=1, slip=Fraction(slip, 5)),
 }
-runs = [(name, ["rounding half-up"], make) for name, make in studies.items()]
+runs = [(name, HALF_UP, make) for name, make in studies.items()]
 runs.append(("many tables, with no rounding line", [], studies["many tables"]))
 for name, heading, make in runs:
     for slip in [0, 1]:

@@ -7,6 +7,7 @@ from fractions import Fraction
 
 from reference import rounded
 
+HALF_UP = ["rounding half-up"]
 TWELVE_BREAKDOWNS = [2, 6, 12, 5, 4, 3, 8, 7, 9, 4, 3, 10]
 
 
